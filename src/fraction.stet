@@ -22,6 +22,8 @@ pub spec fn Ratio.equals(self, other: Ratio) -> Bool {
 
 pub spec fn Ratio.exceeds(self, other: Ratio) -> Bool { @top * other.bottom > other.top * @bottom }
 
+pub spec fn Ratio.is_within_whole(self) -> Bool { @top <= @bottom }
+
 pub spec fn Fraction.value(self) -> Ratio {
   claim result.top >= 0, result.bottom > 0
 

@@ -1,0 +1,106 @@
+// A group's companies and holdings, checked so that nothing is circular or more than the whole.
+import graph
+import ./fraction { Fraction, Ratio }
+
+// `holder` is a position in the list of companies.
+pub data Holding { holder: Size, shares: Fraction, votes: Fraction }
+
+// `holdings` are those that others have in this company. Whatever they leave over belongs to
+// somebody who isn't listed. `is_hotel` marks a company that exists to own a single hotel.
+pub data Company {
+  name: Text,
+  note: Text = "",
+  is_hotel: Bool = false,
+  holdings: List<Holding> = [],
+}
+
+pub type Right = shares | votes
+
+pub fn Holding.part(self, right: Right) -> read Fraction {
+  match right {
+    :shares => @shares
+    :votes => @votes
+  }
+}
+
+pub type Group { pub readonly companies: List<Company>, pub readonly parent: Size }
+  where parent < companies.size, holders_come_first(companies)
+  claim every company in @companies { company.is_within_whole() }
+
+// This order rules out a circle, and lets one pass work out every stake.
+pub fn holders_come_first(companies: [Company]) -> Bool {
+  every at, company in companies { company.holdings.all(holding => holding.holder < at) }
+}
+
+pub spec fn exact_total(holdings: [Holding], right: Right) -> Ratio {
+  claim result.top >= 0, result.bottom > 0
+
+  last = holdings.last() else return Ratio { top: 0, bottom: 1 }
+  exact_total(holdings[..holdings.size - 1], right).plus(last.part(right).value())
+}
+
+pub spec fn Company.is_within_whole(self) -> Bool {
+  exact_total(@holdings, :shares).is_within_whole()
+    and exact_total(@holdings, :votes).is_within_whole()
+}
+
+pub type Flaw =
+  | circle(names: List<Text>)  // Each holds the next, and the last holds the first.
+  | above_whole(company: Text, right: Right, total: Fraction, holders: List<Text>)
+
+pub data Refusal { flaws: List<Flaw> }
+
+// Keeps the companies in the order given, except that each one's holders move ahead of it.
+pub fn Group.new(listed: [Company], parent: Size) -> Group fails Refusal {
+  require parent < listed.size
+
+  holders = graph.Graph.of(listed, (edges, company) => {
+    for holding in company.holdings { edges.add(holding.holder) }
+  })
+
+  order = holders.reverse_toposort() catch cycle {
+    circle = Flaw.circle(cycle.nodes.reversed().map(at => listed[at].name))
+    fail Refusal { flaws: [circle] + totals_above_whole(listed) }
+  }
+
+  var new_positions = List<Size>.filled(listed.size, 0)
+  for position, at in order { new_positions[at] = position }
+  companies = order.map(at => listed[at].renumbered(new_positions))
+
+  flaws = totals_above_whole(companies)
+  if not flaws.is_empty() { fail Refusal { flaws } }
+  Group { companies, parent: new_positions[parent] }
+}
+
+fn Company.renumbered(self, new_positions: [Size]) -> Company {
+  holdings = @holdings.map(holding => Holding { ..holding, holder: new_positions[holding.holder] })
+  Company { ..self, holdings: holdings.sorted_by(holding => holding.holder) }
+}
+
+fn totals_above_whole(companies: [Company]) -> List<Flaw> {
+  claim result.is_empty() == every company in companies { company.is_within_whole() }
+
+  var flaws = List<Flaw>()
+  for at, company in companies {
+    invariant flaws.is_empty() == every done in companies[..at] { done.is_within_whole() }
+
+    if company.excess(:shares, companies) is some(flaw) { flaws.push(flaw) }
+    if company.excess(:votes, companies) is some(flaw) { flaws.push(flaw) }
+  }
+
+  flaws
+}
+
+fn Company.excess(self, right: Right, companies: [Company]) -> Flaw? {
+  claim (result is none) == exact_total(@holdings, right).is_within_whole()
+
+  var total = fraction.zero()
+  for at, holding in @holdings {
+    invariant total.value().equals(exact_total(@holdings[..at], right))
+
+    total = total.plus(holding.part(right))
+  }
+
+  if not total.exceeds(fraction.whole()) { return none }
+  :above_whole(@name, right, total, @holdings.map(holding => companies[holding.holder].name))
+}

@@ -1,0 +1,51 @@
+import ./fraction { of }
+
+// A company whose holders each have the same percentage of its shares as of its votes.
+fn company(name: Str, holders: [(Size, u64)]) -> Company {
+  holdings = holders.map(((holder, part)) => {
+    Holding { holder, shares: of(part, 100), votes: of(part, 100) }
+  })
+
+  Company { name, holdings }
+}
+
+fn flaws(listed: [Company]) -> List<Flaw> {
+  _ = Group(listed, 0) catch refusal { return refusal.flaws }
+  []
+}
+
+test "holders move ahead of what they hold, and keep their holdings" {
+  group = Group([company("C", [(2, 30)]), company("P", []), company("B", [(1, 60)])], 1)
+  expect group.companies == [company("P", []), company("B", [(0, 60)]), company("C", [(1, 30)])]
+  expect group.parent == 0
+}
+
+test "a circle is named in the order of its holdings, without the companies around it" {
+  listed = [
+    company("P", []),
+    company("Below", [(2, 10)]),
+    company("A", [(0, 50), (4, 1)]),
+    company("B", [(2, 100)]),
+    company("C", [(3, 100)]),
+  ]
+  expect flaws(listed) == [:circle(["B", "C", "A"])]
+}
+
+expect flaws([company("P", [(0, 5)])]) == [:circle(["P"])]
+
+test "exactly the whole is accepted, and the least bit more is refused" {
+  var listed = [company("P", []), company("Q", []), company("JV", [(0, 50), (1, 50)])]
+  expect flaws(listed) == []
+
+  listed[2].holdings[1].votes = of(500_000_000_000_000_001, 1_000_000_000_000_000_000)
+  total = of(1_000_000_000_000_000_001, 1_000_000_000_000_000_000)
+  expect flaws(listed) == [:above_whole("JV", :votes, total, ["P", "Q"])]
+}
+
+test "a circle doesn't hide a total above the whole" {
+  expect flaws([company("P", [(1, 1)]), company("A", [(0, 101)])]) == [
+    :circle(["A", "P"]),
+    :above_whole("A", :shares, of(101, 100), ["P"]),
+    :above_whole("A", :votes, of(101, 100), ["P"]),
+  ]
+}
