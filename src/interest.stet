@@ -1,0 +1,156 @@
+// What the parent owns of each company, and separately, whether it controls it.
+import ./fraction { Fraction, Ratio }
+import ./group { Company, Group, Holding, exact_total }
+
+// `votes` are those of the parent and the companies that it controls. They count in full, where
+// shares are multiplied by the holder's stake. The parent has all of itself.
+pub data Interest { stake: Fraction, votes: Fraction, is_controlled: Bool }
+
+// Returns the parent's interest in each of the group's companies, in the same order.
+pub fn interests(group: Group, threshold: Fraction) -> List<Interest> {
+  claim result.size == group.companies.size
+  claim every at, interest in result { follows_rules(interest, group, at, result[..at], threshold) }
+
+  // Nobody is told that they own more than all of a company.
+  claim every interest in result { interest.stake.value().is_within_whole() }
+
+  var found = List<Interest>()
+  for at, company in group.companies {
+    invariant found.size == at
+    invariant every done, interest in found {
+      follows_rules(interest, group, done, found[..done], threshold)
+    }
+
+    invariant every interest in found { interest.stake.value().is_within_whole() }
+
+    if at == group.parent {
+      found.push(Interest { stake: fraction.whole(), votes: fraction.whole(), is_controlled: true })
+    } else {
+      votes = combined_votes(company.holdings, found)
+      stake = indirect_stake(company.holdings, found)
+      proof stake_is_within_shares(company.holdings, found)
+      proof fraction.stays_within_whole(
+        stake.value(),
+        exact_stake(company.holdings, found),
+        exact_total(company.holdings, :shares),
+      )
+      found.push(Interest { stake, votes, is_controlled: votes.exceeds(threshold) })
+    }
+  }
+
+  found
+}
+
+// Every chain ends in one of these holdings, so this covers all chains without listing them.
+fn indirect_stake(holdings: [Holding], above: [Interest]) -> Fraction {
+  claim result.value().equals(exact_stake(holdings, above))
+
+  var stake = fraction.zero()
+  for at, holding in holdings {
+    invariant stake.value().equals(exact_stake(holdings[..at], above))
+
+    stake = stake.plus(above[holding.holder].stake.times(holding.shares))
+  }
+
+  stake
+}
+
+fn combined_votes(holdings: [Holding], above: [Interest]) -> Fraction {
+  claim result.value().equals(exact_votes(holdings, above))
+
+  var votes = fraction.zero()
+  for at, holding in holdings {
+    invariant votes.value().equals(exact_votes(holdings[..at], above))
+
+    if above[holding.holder].is_controlled { votes = votes.plus(holding.votes) }
+  }
+
+  votes
+}
+
+// Whether `interest` is right for the company at `at`, given the interests in those before it.
+pub spec fn follows_rules(
+  interest: Interest,
+  group: Group,
+  at: Int,
+  above: [Interest],
+  threshold: Fraction,
+) -> Bool {
+  company = group.companies.get(at) else return false
+  if at == group.parent {
+    return interest.is_controlled and interest.stake.value().equals(Ratio { top: 1, bottom: 1 })
+  }
+
+  votes = exact_votes(company.holdings, above)
+  interest.stake.value().equals(exact_stake(company.holdings, above))
+    and interest.votes.value().equals(votes)
+    and interest.is_controlled == votes.exceeds(threshold.value())
+}
+
+// The sum of each holding's shares times the stake in its holder.
+pub spec fn exact_stake(holdings: [Holding], above: [Interest]) -> Ratio {
+  claim result.top >= 0, result.bottom > 0
+
+  last = holdings.last() else return Ratio { top: 0, bottom: 1 }
+  others = exact_stake(holdings[..holdings.size - 1], above)
+  holder = above.get(last.holder) else return others
+  others.plus(holder.stake.value().times(last.shares.value()))
+}
+
+// The sum of the votes whose holders are controlled.
+pub spec fn exact_votes(holdings: [Holding], above: [Interest]) -> Ratio {
+  claim result.top >= 0, result.bottom > 0
+
+  last = holdings.last() else return Ratio { top: 0, bottom: 1 }
+  others = exact_votes(holdings[..holdings.size - 1], above)
+  holder = above.get(last.holder) else return others
+  if holder.is_controlled { others.plus(last.votes.value()) } else { others }
+}
+
+proof fn stake_is_within_shares(holdings: [Holding], above: [Interest]) {
+  require every interest in above { interest.stake.value().is_within_whole() }
+  claim not exact_stake(holdings, above).exceeds(exact_total(holdings, :shares))
+
+  if holdings.last() is some(last) {
+    others = holdings[..holdings.size - 1]
+    stake_is_within_shares(others, above)
+    shares = last.shares.value()
+    held = if above.get(last.holder) is some(holder) {
+      holder.stake.value().times(shares)
+    } else {
+      Ratio { top: 0, bottom: 1 }
+    }
+
+    prove not held.exceeds(shares)
+    fraction.sum_keeps_order(exact_stake(others, above), exact_total(others, :shares), held, shares)
+  }
+}
+
+// How the parent stands toward a company, with ownership and control side by side.
+pub type Standing =
+  | parent
+  | controlled            // The votes and the stake both exceed the threshold.
+  | controlled_not_owned  // Only the votes do.
+  | owned_not_controlled  // Only the stake does.
+  | minority              // Neither does.
+  | outside               // There's no stake, and there are no votes.
+
+pub fn Interest.standing(self, is_parent: Bool, threshold: Fraction) -> Standing {
+  claim result.is_shaded() == (@is_controlled and not is_parent)
+  claim result.is_flagged()
+    == (not is_parent and @is_controlled != @stake.value().exceeds(threshold.value()))
+
+  if is_parent { return :parent }
+  is_owned = @stake.exceeds(threshold)
+  if @is_controlled {
+    return if is_owned { :controlled } else { :controlled_not_owned }
+  }
+
+  if is_owned { return :owned_not_controlled }
+  if @stake.is_zero() and @votes.is_zero() { :outside } else { :minority }
+}
+
+pub fn Standing.is_shaded(self) -> Bool { self is :controlled | :controlled_not_owned }
+
+// Whether control differs from ownership.
+pub fn Standing.is_flagged(self) -> Bool { self is :controlled_not_owned | :owned_not_controlled }

@@ -1,0 +1,65 @@
+// Builds groups for the tests of several modules.
+import ./fraction
+import ./group { Company, Group, Holding }
+
+pub type Twelfths = u8 where it <= 12
+
+// `holder` picks one of the earlier companies.
+pub data HoldingPlan { holder: u8, shares: Twelfths, votes: Twelfths }
+
+// `twins` is how many hotel companies follow this one with the same holdings.
+pub data CompanyPlan { holdings: List<HoldingPlan>, is_hotel: Bool, is_abroad: Bool, twins: Twins }
+
+pub type Twins = u8 where it <= 2
+
+pub data GroupPlan { first: CompanyPlan, others: List<CompanyPlan>, parent: u8 }
+
+// Any plan gives a valid group, since a holding only gets what the earlier ones have left over.
+pub fn GroupPlan.build(self) -> Group {
+  var companies = List<Company>()
+  for plan in [@first] + @others {
+    holdings = plan.holdings_among(companies.size)
+    note = if plan.is_abroad { "Abroad" } else { "" }
+    for twin in 0..=plan.twins {
+      is_hotel = plan.is_hotel or twin > 0
+      companies.push(Company { name: "C{companies.size}", note, is_hotel, holdings })
+    }
+  }
+
+  Group(companies, Int(@parent) % companies.size) catch _ { panic("a plan is valid") }
+}
+
+fn CompanyPlan.holdings_among(self, earlier: Int) -> List<Holding> {
+  if earlier == 0 { return [] }
+  var holdings = List<Holding>(), shares_left: u8 = 12, votes_left: u8 = 12
+  for plan in @holdings {
+    holder = Int(plan.holder) % earlier
+    shares = min(plan.shares, shares_left)
+    votes = min(plan.votes, votes_left)
+    if shares + votes == 0 or holdings.any(holding => holding.holder == holder) { continue }
+
+    shares_left -= shares
+    votes_left -= votes
+    holdings.push(Holding {
+      holder,
+      shares: fraction.of(shares, 12),
+      votes: fraction.of(votes, 12),
+    })
+  }
+
+  holdings
+}
+
+// Builds a group whose parent is company 0, from (holder, company, % of shares, % of votes).
+pub fn group_of(size: Size, holdings: [(Size, Size, u64, u64)]) -> Group {
+  var companies = List.filled_by(size, at => Company { name: "C{at}" })
+  for (holder, held, shares, votes) in holdings {
+    companies[held].holdings.push(Holding {
+      holder,
+      shares: fraction.of(shares, 100),
+      votes: fraction.of(votes, 100),
+    })
+  }
+
+  Group(companies, 0) catch _ { panic("a sample is valid") }
+}
