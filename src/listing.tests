@@ -1,0 +1,85 @@
+import ./fraction { of }
+
+fn mistakes(text: Str) -> List<Text> {
+  _ = parse(text) catch found {
+    return found.all.map(mistake => "{mistake.line}: {mistake.problem.message()}")
+  }
+
+  []
+}
+
+test "reads every kind of line, in any order" {
+  listing = parse("""
+    # A comment
+    title: Group: January
+    holding: Top plc | Inn #1 Ltd | 1/3 | 60%
+    parent: Top plc
+
+    threshold: 50%
+    hotel: Inn #1 Ltd | Wales
+    company: Top plc
+    company: Mid BV
+    holding: Top plc | Mid BV | 12.5%
+    """)
+
+  expect listing == Listing {
+    title: "Group: January",
+    parent: 1,
+    threshold: of(1, 2),
+    companies: [
+      Company {
+        name: "Inn #1 Ltd",
+        note: "Wales",
+        is_hotel: true,
+        holdings: [Holding { holder: 1, shares: of(1, 3), votes: of(3, 5) }],
+      },
+      Company { name: "Top plc" },
+      Company {
+        name: "Mid BV",
+        holdings: [Holding { holder: 1, shares: of(1, 8), votes: of(1, 8) }],
+      },
+    ],
+  }
+}
+
+test "names match whatever their case and spacing, in a file saved on Windows" {
+  listing = parse("\u{feff}Company:\tHôtel\u{a0} du Lac\r\nparent: HO\u{302}TEL DU LAC \r\n")
+  expect listing.companies == [Company { name: "Hôtel du Lac" }]
+  expect listing.parent == 0
+  expect listing.find(" hôtel  du lac") == 0
+  expect listing.find("Hotel du Lac") is none
+}
+
+test "every mistake is reported, in the order of the lines" {
+  text = """
+    holding: A | Nobody | 10%
+    company: A
+    company: B
+    hotel: a
+    holding: A | B | 10
+    holding: A | B | 10% | most
+    holding: A | B | 10%
+    holding: A | B | 10%
+    holding: B | A
+    holding: B | A | 10% |
+    threshold: 101%
+    parent: A
+    parent: B
+    owner: A
+    company: \u{1b}[2J
+    """
+
+  expect mistakes(text) == [
+    `1: "Nobody" isn't listed as a company or a hotel`,
+    `4: "a" is already listed`,
+    `5: "10" isn't a percentage or a fraction, such as 12.5% or 1/3`,
+    `6: "most" isn't a percentage or a fraction, such as 12.5% or 1/3`,
+    `8: "A" already has a holding in "B"`,
+    `9: expected "holding: HOLDER | COMPANY | SHARES [| VOTES]"`,
+    `10: expected "holding: HOLDER | COMPANY | SHARES [| VOTES]"`,
+    `11: the threshold "101%" isn't from 0% to 100%, as in 50% or 2/3`,
+    `13: the parent is already given`,
+    `14: expected one of title: parent: threshold: company: hotel: holding:`,
+    `15: there's a control character in this line`,
+  ]
+}
