@@ -6,8 +6,25 @@ import ./group { Company, Group, Holding, exact_total }
 // shares are multiplied by the holder's stake. The parent has all of itself.
 pub data Interest { stake: Fraction, votes: Fraction, is_controlled: Bool }
 
+// A group, with all that the table and the chart say about it.
+pub type Assessment {
+  pub readonly group: Group,
+  pub readonly threshold: Fraction,
+  pub readonly interests: List<Interest>,
+}
+
+pub fn Assessment.new(take group: Group, take threshold: Fraction) -> Assessment {
+  Assessment { interests: interests(group, threshold), group, threshold }
+}
+
+pub fn Assessment.standing(self, company: Size) -> Standing {
+  @interests[company].standing(company == @group.parent, @threshold)
+}
+
+pub fn Assessment.parent_name(self) -> Str { @group.companies[@group.parent].name }
+
 // Returns the parent's interest in each of the group's companies, in the same order.
-pub fn interests(group: Group, threshold: Fraction) -> List<Interest> {
+fn interests(group: Group, threshold: Fraction) -> List<Interest> {
   claim result.size == group.companies.size
   claim every at, interest in result { follows_rules(interest, group, at, result[..at], threshold) }
 
@@ -135,7 +152,7 @@ pub type Standing =
   | minority              // Neither does.
   | outside               // There's no stake, and there are no votes.
 
-pub fn Interest.standing(self, is_parent: Bool, threshold: Fraction) -> Standing {
+fn Interest.standing(self, is_parent: Bool, threshold: Fraction) -> Standing {
   claim result.is_shaded() == (@is_controlled and not is_parent)
   claim result.is_flagged()
     == (not is_parent and @is_controlled != @stake.value().exceeds(threshold.value()))
@@ -148,6 +165,15 @@ pub fn Interest.standing(self, is_parent: Bool, threshold: Fraction) -> Standing
 
   if is_owned { return :owned_not_controlled }
   if @stake.is_zero() and @votes.is_zero() { :outside } else { :minority }
+}
+
+pub table describe(standing: Standing) -> Str {
+  :parent               => "Parent"
+  :controlled           => "Controlled"
+  :controlled_not_owned => "Controlled, low stake"
+  :owned_not_controlled => "High stake, no control"
+  :minority             => "Not controlled"
+  :outside              => "Outside the group"
 }
 
 pub fn Standing.is_shaded(self) -> Bool { self is :controlled | :controlled_not_owned }

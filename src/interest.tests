@@ -2,8 +2,8 @@ import ./fraction { of }
 import ./samples { GroupPlan, Twelfths, group_of }
 
 fn standings(group: Group, threshold: Fraction) -> List<Standing> {
-  found = interests(group, threshold)
-  List.filled_by(found.size, at => found[at].standing(at == group.parent, threshold))
+  assessment = Assessment(group, threshold)
+  List.filled_by(group.companies.size, at => assessment.standing(at))
 }
 
 test "control passes down a chain while the stake thins out" {

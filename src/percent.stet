@@ -30,7 +30,7 @@ pub fn text(value: Fraction) -> Text {
   units = digits[..digits.size - 2]
   decimals = digits[digits.size - 2..]
 
-  if Fraction(rounded, Nat.from_u64(10_000)) == value {
+  if fits_two_decimals(value) {
     "{units}.{decimals}".trim_suffix("0").trim_suffix(".0") + "%"
   } else if rounded.is_zero() {
     "<0.01%"
@@ -39,6 +39,15 @@ pub fn text(value: Fraction) -> Text {
   } else {
     "≈{units}.{decimals}%"
   }
+}
+
+// Returns a percentage if that needs no rounding, and otherwise a fraction.
+pub fn exact_text(value: Fraction) -> Text {
+  if fits_two_decimals(value) { text(value) } else { value.exact_text() }
+}
+
+fn fits_two_decimals(value: Fraction) -> Bool {
+  Fraction(basis_points(value), Nat.from_u64(10_000)) == value
 }
 
 // Returns the nearest number of hundredths of a percent. A tie rounds up.

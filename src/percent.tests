@@ -40,6 +40,8 @@ expect text(of(50_001, 100_000)) == "≈50.00%"
 expect text(of(1, 1_000_000)) == "<0.01%"
 expect text(of(999_999, 1_000_000)) == ">99.99%"
 expect text(of(1_000_001, 1_000_000)) == ">100%"
+expect exact_text(of(11, 10)) == "110%"
+expect exact_text(of(2, 3)) == "2/3"
 
 test "a percentage without a mark reads back as the same value" (top: u16) {
   value = of(top, each(3, 800, 10_000, 65_535))

@@ -1,0 +1,38 @@
+// The figures behind the chart as a plain-text table, and the reasons why a group was refused.
+import unicode
+import ./group { Flaw }
+import ./interest { Assessment }
+import ./percent
+
+pub fn table_text(assessment: Assessment) -> Text {
+  var rows = List<List<Text>>()
+  rows.push(["Company", "Standing", "Stake", "Votes", "Exact stake", "Exact votes"])
+  for at, company in assessment.group.companies {
+    found = assessment.interests[at]
+    var row: List<Text> = [company.name, interest.describe(assessment.standing(at))]
+    if at != assessment.group.parent {
+      row.append([percent.text(found.stake), percent.text(found.votes)])
+      row.append([found.stake.exact_text(), found.votes.exact_text()])
+    }
+
+    rows.push(row)
+  }
+
+  "{control_rule(assessment)}\n\n{unicode.format_table(rows, [:left, :left, :right, :right])}"
+}
+
+pub fn control_rule(assessment: Assessment) -> Text {
+  "A company is controlled when {assessment.parent_name()} and the companies that it controls "
+    + "hold more than {percent.exact_text(assessment.threshold)} of its votes."
+}
+
+pub fn flaw_text(flaw: Flaw) -> Text {
+  match flaw {
+    :circle(names) => "circular holding: {quoted(names + [names[0]]).join(" -> ")}"
+    :above_whole(company, right, total, holders) =>
+      "the {right.name} in \"{company}\" add up to {percent.exact_text(total)}, which is more "
+        + "than the whole: held by {quoted(holders).join(", ")}"
+  }
+}
+
+fn quoted(names: [Text]) -> List<Text> { names.map(name => "\"{name}\"") }
