@@ -1,0 +1,67 @@
+// The first step of the layout: which row each box is in.
+
+// A box, or a waypoint where a holding's line passes through a row. `above` and `below` are its
+// neighbors in the next rows. A box's `above` has the last stop of the line from each of its
+// `owners`, in the same order. A waypoint has no owners.
+pub data Node { row: Size, above: List<Size> = [], below: List<Size> = [], owners: List<Size> = [] }
+
+pub fn Node.is_joint(self) -> Bool { @owners.size > 1 }
+
+// Returns a node for each box, and then the waypoints. A box's owners have to come before it.
+pub fn build(owners: [List<Size>], is_outsider: [Bool]) -> List<Node> {
+  rows = choose_rows(owners, is_outsider)
+  var nodes = List.filled_by(owners.size, box => Node { row: rows[box], owners: owners[box] })
+  for box, its_owners in owners {
+    for owner in its_owners {
+      var last_stop = owner
+      for row in rows[owner] + 1..rows[box] {
+        nodes.push(Node { row })
+        waypoint = nodes.size - 1
+        link(edit nodes, last_stop, waypoint)
+        last_stop = waypoint
+      }
+
+      link(edit nodes, last_stop, box)
+    }
+  }
+
+  nodes
+}
+
+fn link(edit nodes: [Node], upper: Size, lower: Size) {
+  nodes[upper].below.push(lower)
+  nodes[lower].above.push(upper)
+}
+
+// Each box goes just below its lowest owner. Then an outsider, such as a partner in a joint
+// venture, sinks to just above what it holds, so that it needs no long line from the top.
+fn choose_rows(owners: [List<Size>], is_outsider: [Bool]) -> List<Size> {
+  var rows = List<Size>()
+  for its_owners in owners {
+    rows.push(its_owners.map(owner => rows[owner] + 1).max() else 0)
+  }
+
+  var highest_held = List<Size?>.filled(owners.size, none)
+  for box, its_owners in reverse owners {
+    if is_outsider[box] and highest_held[box] is some(row) { rows[box] = row - 1 }
+    for owner in its_owners {
+      highest_held[owner] = min(highest_held[owner] else rows[box], rows[box])
+    }
+  }
+
+  rows
+}
+
+test "a holding that skips a row gets a waypoint there" {
+  expect build([[], [0], [0, 1]], [false, false, false]) == [
+    Node { row: 0, below: [1, 3] },
+    Node { row: 1, above: [0], below: [2], owners: [0] },
+    Node { row: 2, above: [3, 1], owners: [0, 1] },
+    Node { row: 1, above: [0], below: [2] },
+  ]
+}
+
+test "a partner and its own holder sink toward the joint venture" {
+  nodes = build([[], [0], [1], [], [3], [2, 4]], [false, false, false, true, true, false])
+  expect nodes.map(node => node.row) == [0, 1, 2, 1, 2, 3]
+}
