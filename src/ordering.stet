@@ -3,7 +3,6 @@
 // Besides ordering each row, this ranks all of the nodes in one sequence from left to right, in
 // which each joint box is between its owners. Every distance that the next step keeps runs forward
 // in that sequence, so it can always keep them all.
-import graph
 import random
 import ./layers { Node }
 
@@ -37,14 +36,14 @@ pub fn arrange(nodes: [Node]) -> Order {
 
 // A walk that goes up lines as well as down them meets the owners of a joint box one after another.
 fn first_rows(nodes: [Node]) -> List<List<Size>> {
-  neighbors = graph.Graph.of(nodes, (edges, node) => {
-    for neighbor in node.below + node.above { edges.add(neighbor) }
-  })
-
-  var rows = List<List<Size>>()
-  for at in neighbors.postorder(List.filled_by(nodes.size, at => at)) {
-    rows.grow_to(nodes[at].row + 1, [])
-    rows[nodes[at].row].push(at)
+  var rows = List<List<Size>>(), seen = Set<Size>()
+  var pending = List<Size>.filled_by(nodes.size, at => at).reversed()
+  while pending.pop() is some(at) {
+    if not seen.add(at) { continue }
+    node = nodes[at]
+    rows.grow_to(node.row + 1, [])
+    rows[node.row].push(at)
+    pending.append((node.below + node.above).reversed())
   }
 
   rows
