@@ -178,5 +178,8 @@ pub table describe(standing: Standing) -> Str {
 
 pub fn Standing.is_shaded(self) -> Bool { self is :controlled | :controlled_not_owned }
 
+// Whether the votes that such a company holds count as the group's.
+pub fn Standing.has_our_votes(self) -> Bool { self is :parent or @is_shaded() }
+
 // Whether control differs from ownership.
 pub fn Standing.is_flagged(self) -> Bool { self is :controlled_not_owned | :owned_not_controlled }

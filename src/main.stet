@@ -1,6 +1,7 @@
 // The command: reads a listing, and prints or saves what's made from it.
 import cli
 import io
+import ./chart
 import ./group { Group }
 import ./interest { Assessment }
 import ./listing
@@ -10,6 +11,7 @@ import ./report
 data Options { command: Command }
 
 type Command =
+  | chart(file: cli.FileOrDash, Choices)  // draw the group as an SVG picture
   | table(file: cli.FileOrDash, Choices)  // list each company's stake and votes, exactly
 
 data Choices {
@@ -45,13 +47,18 @@ fn complain(exit_code: u8, reasons: [Text]) -> u8 {
 }
 
 fn run(command: Command) fails Failure {
-  :table(file, choices) = command
+  :chart(file, choices) | :table(file, choices) = command
   text = read_input(file, choices.out)
   listed = listing.parse(text) catch mistakes {
     fail Failure.refused(mistakes.all.map(found => "line {found.line}: {found.problem.message()}"))
   }
 
-  output = report.table_text(assess(listed, choices))
+  assessment = assess(listed, choices)
+  output = match command {
+    :chart(_, _) => chart.svg(assessment, listed.title)
+    :table(_, _) => report.table_text(assessment)
+  }
+
   io.save_or_print(choices.out?.path(), add => add(output)) catch e {
     fail Failure.output_lost("couldn't write the output: {e}")
   }

@@ -39,6 +39,19 @@ test "the table gives each figure rounded and exact" with scenarios {
   })
 }
 
+const example: Str = embed "../examples/meridian.txt"
+
+test "the chart is printed or saved" with scenarios {
+  with_tool(() => {
+    write_file("example", example)
+    printed = run_command("chart example").stdout
+    expect printed.starts_with("<svg ") and printed.ends_with("</svg>\n")
+    expect printed.contains("<title>Meridian Hotels: group structure</title>")
+    expect run_command("chart example -o chart.svg") == CommandResult {}
+    expect read_file("chart.svg") == printed
+  })
+}
+
 test "options replace the file's threshold and parent" with scenarios {
   with_tool(() => {
     stricter = run_command("table in --threshold 2/3").stdout
@@ -55,11 +68,12 @@ test "options replace the file's threshold and parent" with scenarios {
 }
 
 test "circles and totals above the whole are refused by name, and nothing is saved" with scenarios {
+  command = each("chart", "table")
   with_tool(() => {
     write_file("saved", "earlier")
-    expect run_command("table - -o saved", input: chain + "holding: Inn | Top | 1%")
+    expect run_command("{command} - -o saved", input: chain + "holding: Inn | Top | 1%")
       == refusal(1, [`circular holding: "Mid" -> "Inn" -> "Top" -> "Mid"`])
-    expect run_command("table - -o saved", input: chain + "holding: Top | Inn | 60% | 41%")
+    expect run_command("{command} - -o saved", input: chain + "holding: Top | Inn | 60% | 41%")
       == refusal(1, [
         `the votes in "Inn" add up to 101%, which is more than the whole: held by "Top", "Mid"`,
       ])

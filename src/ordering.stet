@@ -20,8 +20,7 @@ pub fn arrange(nodes: [Node]) -> Order {
   var least = best.clutter(nodes), rng = random.new(1)
   tries = min(tries_per_node * nodes.size, search_effort / (nodes.size * best.rows.size) + 1)
   for attempt in 0..tries {
-    var candidate = best
-    if attempt > 0 { candidate = best.with_random_move(nodes, edit rng) }
+    var candidate = best.with_random_move(nodes, edit rng)
     if attempt % 2 == 0 { candidate = candidate.following_those_below(nodes) }
 
     clutter = candidate.clutter(nodes)
@@ -111,8 +110,8 @@ fn Order.with_random_move(self, nodes: [Node], edit rng: random.Rng) -> Order {
 }
 
 // Moves each node toward those below it, from the bottom up.
-fn Order.following_those_below(self, nodes: [Node]) -> Order {
-  var wishes = @ranks.map(rank => F64(rank)), rows = @rows
+fn Order.following_those_below(take self, nodes: [Node]) -> Order {
+  var wishes = @ranks.map(rank => F64(rank)), rows = take @rows
   for at in reverse 0..rows.size {
     for node in rows[at] {
       below = nodes[node].below

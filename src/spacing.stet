@@ -123,6 +123,8 @@ fn cheapest_flows(arcs: [Arc], forces: [Int]) -> List<u32> {
 fn distances(count: Size, limits: [Limit], fixed: Size) -> List<Int> {
   network = graph.Network.from_edges(count, limits.map(limit => (limit.from, limit.to)))
     else panic("each limit is between two of the points")
+
+  // allow(slow-guard): it only checks the one starting point.
   paths = network.bellman_ford([fixed], limits.map(limit => i32(limit.most))) catch _ {
     panic("a cheapest flow leaves no negative cycle")
   }

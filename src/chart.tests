@@ -1,0 +1,91 @@
+import ./fraction
+import ./group { Group }
+import ./listing
+import ./percent
+import ./samples { GroupPlan, Twelfths }
+
+fn chart_of(text: Str) -> Text {
+  listed = listing.parse(text)
+  svg(Assessment(Group(listed.companies, 0), fraction.of(1, 2)), listed.title)
+}
+
+// The contents of each element with this tag. The chart never nests one in another of its kind.
+fn contents(source: Str, tag: Str) -> List<Text> {
+  source.split_text("<{tag}")
+    .list()[1..]
+    .map(rest => { copy (rest.cut('>').1 else "").cut_text("</{tag}>").0 })
+}
+
+// A box or a label, as a reader of the SVG finds it.
+data Drawn { names: List<Text>, words: Text, is_shaded: Bool, has_banner: Bool }
+
+fn drawn(source: Str) -> List<Drawn> {
+  contents(source, "g").filter(inner => inner.starts_with("<")).map(inner => Drawn {
+    names: contents(inner, "title").flat_map(title => title.lines().map(name => copy name)),
+    words: contents(inner, "text").join(" | "),
+    is_shaded: inner.contains("fill=\"{faces.control_fill}\""),
+    has_banner: inner.contains("ake, no control<") or inner.contains(", low stake<"),
+  })
+}
+
+test "each box and each label says what it should" {
+  source = chart_of("""
+    company: Top | England
+    company: Partner
+    company: Venture
+    hotel: A | Spain
+    hotel: B | Spain
+    holding: Top | Venture | 40% | 2/3
+    holding: Partner | Venture | 60% | 1/3
+    holding: Venture | A | 25%
+    holding: Venture | B | 25%
+    """)
+
+  expect drawn(source).map(each => (each.words[..], each.is_shaded)) == [
+    ("Top | England | Parent", false),
+    ("Partner | Outside the group", false),
+    ("Venture | Stake 40% | Votes ≈66.67% | Controlled, low stake", true),
+    ("40% shares | ≈66.67% votes", false),
+    ("60% shares | ≈33.33% votes", false),
+    ("2 hotel companies | Spain | Stake 10% | Votes 25%", false),
+    ("25%", false),
+  ]
+}
+
+test "a name can't add markup" {
+  source = chart_of("title: </title>\ncompany: B&B <script> | <i>")
+  expect source.contains(">B&amp;B &lt;script&gt;</text>")
+  expect not source.contains("<script") and not source.contains("<i>")
+  expect source.count("</title>") == 2
+}
+
+test "each company is drawn once, with its own figures, shading and labels" (
+  plan: GroupPlan,
+  twelfths: Twelfths,
+) {
+  threshold = fraction.of(twelfths, 12)
+  assessment = Assessment(plan.build(), threshold)
+  all = drawn(svg(assessment, none))
+  for at, company in assessment.group.companies {
+    expect all.sum(each => each.names.count(name => name == company.name)) == 1
+    if at == assessment.group.parent { continue }
+
+    position = all.find_where(each => each.names.has(company.name)) else panic("it was counted")
+    box = all[position]
+    found = assessment.interests[at]
+    expect box.is_shaded == found.votes.exceeds(threshold)
+    expect box.has_banner == (box.is_shaded != found.stake.exceeds(threshold))
+    expect box.names.size == 1 or box.words.starts_with("{box.names.size} hotel companies")
+    expect if found.stake.is_zero() and found.votes.is_zero() {
+      box.words.ends_with("Outside the group")
+    } else {
+      box.words.contains("Stake {percent.text(found.stake)} | Votes {percent.text(found.votes)}")
+    }
+
+    for index, holding in company.holdings {
+      (shares, votes) = (percent.text(holding.shares), percent.text(holding.votes))
+      expect all[position + 1 + index].words
+        == if shares == votes { shares } else { "{shares} shares | {votes} votes" }
+    }
+  }
+}

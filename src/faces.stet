@@ -1,0 +1,150 @@
+// What each company's box and each holding's label says, how big it is, and how it's drawn.
+import markup
+import ./group { Holding }
+import ./interest { Assessment, Standing }
+import ./layout { Extent, Rect }
+import ./lettering { Style }
+import ./percent
+import ./stacks { Card }
+
+pub const ink = "#1c2b36"
+pub const soft_ink = "#55626d"
+pub const gray = "#8d98a1"
+pub const white = "#ffffff"
+pub const control_ink = "#1d6a66"
+pub const control_fill = "#bfe3dc"
+pub const flag_ink = "#b4500b"
+const flag_fill = "#fff3e3"
+
+const box_width = 192
+const padding = 10
+const figures_height = 24
+const banner_height = 20
+pub const sheet_step = 4  // How far each sheet of a stack shows behind the one in front.
+
+pub data Face {
+  standing: Standing,
+  names: List<Text>,
+  heading: List<Text>,
+  note: List<Text>,
+  stake: Text,
+  votes: Text,
+}
+
+pub fn Face.new(card: Card, assessment: Assessment) -> Face {
+  first = card.members[0]
+  company = assessment.group.companies[first]
+  heading = if card.members.size > 1 { "{card.members.size} hotel companies" } else { company.name }
+  Face {
+    standing: assessment.standing(first),
+    names: card.members.map(member => assessment.group.companies[member].name),
+    heading: Style.name.wrap(heading, box_width - 2 * padding),
+    note: Style.small.wrap(company.note, box_width - 2 * padding),
+    stake: percent.text(assessment.interests[first].stake),
+    votes: percent.text(assessment.interests[first].votes),
+  }
+}
+
+pub fn Face.is_stack(self) -> Bool { @names.size > 1 }
+
+pub fn Face.size(self) -> Extent {
+  Extent { width: box_width, height: @words_height() + 2 * padding + @footer_height() }
+}
+
+fn Face.words_height(self) -> Int {
+  @heading.size * Style.name.line_height + @note.size * Style.small.line_height
+}
+
+fn Face.footer_height(self) -> Int {
+  figures_height + if @standing.is_flagged() { banner_height } else { 0 }
+}
+
+pub fn Face.draw(self, frame: Rect) -> Html {
+  var parts = List<Html>()
+  if @is_stack() {
+    for shift in [2 * sheet_step, sheet_step] {
+      parts.push(outline(Rect { ..frame, x: frame.x + shift, y: frame.y + shift }, @standing))
+    }
+  }
+
+  parts.push(outline(frame, @standing))
+  (strong, soft) = if @standing is :parent { (white, "#c9d4dc") } else { (ink, soft_ink) }
+  center = frame.x + frame.width / 2
+  footer = frame.y + frame.height - @footer_height()
+  var y = (frame.y + footer - @words_height()) / 2 + 2
+  for line in @heading {
+    parts.push(Style.name.draw(line, center, y, strong, :middle))
+    y += Style.name.line_height
+  }
+
+  for line in @note {
+    parts.push(Style.small.draw(line, center, y, soft, :middle))
+    y += Style.small.line_height
+  }
+
+  if @standing is :parent | :outside {
+    parts.push(Style.small.draw(interest.describe(@standing), center, footer + 3, soft, :middle))
+  } else {
+    parts.push(Style.figure.draw("Stake {@stake}", frame.x + padding, footer + 3, ink))
+    parts.push(
+      Style.figure.draw("Votes {@votes}", frame.x + frame.width - padding, footer + 3, ink, :end)
+    )
+  }
+
+  if @standing.is_flagged() { parts.push(banner(frame, interest.describe(@standing))) }
+  "<g class=\"{@standing.name}\"><title>{@names.join("\n")}</title>\n{parts}</g>\n"
+}
+
+pub fn outline(frame: Rect, standing: Standing) -> Html {
+  match standing {
+    :parent => rect(frame, ink, ink)
+    :controlled => rect(frame, control_fill, control_ink)
+    :controlled_not_owned => rect(frame, control_fill, flag_ink)
+    :owned_not_controlled => rect(frame, white, flag_ink)
+    :minority => rect(frame, white, soft_ink)
+    :outside => rect(frame, white, gray, dashes: "5 3")
+  }
+}
+
+fn banner(frame: Rect, text: Str) -> Html {
+  strip = Rect { ..frame, y: frame.y + frame.height - banner_height, height: banner_height }
+  words = Style.figure.draw(text, strip.x + strip.width / 2, strip.y + 3, white, :middle)
+  "{rect(strip, flag_ink, flag_ink)}{words}"
+}
+
+pub fn rect(frame: Rect, fill: Str, stroke: Str, dashes: Str = "none", radius: Int = 4) -> Html {
+  """
+    <rect x="{frame.x}" y="{frame.y}" width="{frame.width}" height="{frame.height}" rx="{radius}" fill="{fill}" stroke="{stroke}" stroke-dasharray="{dashes}"/>
+
+    """
+}
+
+// A holding's label has one figure, or two if its votes differ from its shares.
+pub type Label { lines: List<Text> }
+
+pub fn Label.new(holding: Holding) -> Label {
+  shares = percent.text(holding.shares)
+  if holding.shares == holding.votes { return Label { lines: [shares] } }
+  Label { lines: ["{shares} shares", "{percent.text(holding.votes)} votes"] }
+}
+
+pub fn Label.size(self) -> Extent {
+  widest = @lines.map(line => Style.figure.width(line)).max() else 0
+  Extent { width: (widest + 8).round_up(2), height: @lines.size * Style.figure.line_height + 4 }
+}
+
+pub fn Label.draw(self, frame: Rect) -> Html {
+  (fill, stroke, color) = if @lines.size > 1 {
+    (flag_fill, flag_ink, flag_ink)
+  } else {
+    (white, gray, ink)
+  }
+
+  var parts: List<Html> = [rect(frame, fill, stroke)]
+  for at, line in @lines {
+    y = frame.y + 2 + at * Style.figure.line_height
+    parts.push(Style.figure.draw(line, frame.x + frame.width / 2, y, color, :middle))
+  }
+
+  "<g class=\"label\">{parts}</g>\n"
+}
