@@ -2,7 +2,8 @@
 import markup
 import ./faces { Face, Label }
 import ./interest { Assessment }
-import ./layout { Layout, Point, Rect, Shape }
+import ./layout { Extent, Layout, Point, Rect, Shape }
+import ./legend
 import ./lettering { Style }
 import ./report
 import ./stacks { Card }
@@ -17,7 +18,7 @@ const wash_reach = 12
 
 pub fn svg(assessment: Assessment, given_title: Text?) -> Text {
   cards = stacks.fold(assessment.group)
-  all_faces = cards.map(card => Face(card, assessment))
+  all_faces = faces.for_cards(cards, assessment)
   placed = layout.lay_out(List.filled_by(cards.size, at => shape(cards[at], all_faces[at])))
 
   title = given_title else "{assessment.parent_name()}: ownership and control"
@@ -26,6 +27,9 @@ pub fn svg(assessment: Assessment, given_title: Text?) -> Text {
   page.write(:body, report.control_rule(assessment), faces.soft_ink)
   page.y += margin
   page.add(diagram(cards, all_faces, placed), placed.size)
+  (key, key_size) = legend.draw(assessment, all_faces, page.width)
+  page.y += wash_reach
+  page.add(key, key_size)
   page.document(title).xml()
 }
 
@@ -124,7 +128,7 @@ fn Page.write(edit self, style: Style, text: Str, color: Str) {
   }
 }
 
-fn Page.add(edit self, drawing: Html, size: layout.Extent) {
+fn Page.add(edit self, drawing: Html, size: Extent) {
   x = margin + (@width - size.width) / 2
   @parts.push("<g transform=\"translate({x} {@y})\">\n{drawing}</g>\n")
   @y += size.height

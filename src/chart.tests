@@ -47,9 +47,35 @@ test "each box and each label says what it should" {
     ("Venture | Stake 40% | Votes ≈66.67% | Controlled, low stake", true),
     ("40% shares | ≈66.67% votes", false),
     ("60% shares | ≈33.33% votes", false),
-    ("2 hotel companies | Spain | Stake 10% | Votes 25%", false),
+    ("2 hotel companies | Spain · Stack 1 | Stake 10% | Votes 25%", false),
     ("25%", false),
   ]
+}
+
+test "the legend explains the kinds of box that appear, and names each stack's companies" {
+  source = chart_of("""
+    company: Top
+    hotel: A
+    hotel: B
+    hotel: C
+    hotel: D
+    holding: Top | A | 100%
+    holding: Top | B | 60% | 10%
+    holding: Top | C | 100%
+    holding: Top | D | 60% | 10%
+    """)
+
+  words = contents(source, "text").join(" | ")
+  expect words.contains("Controlled | The votes and the stake are both above 50%.")
+  expect words.contains(
+    "High stake, no control | The stake is above 50%, but the votes aren&#39;t."
+  )
+  expect not words.contains("Outside the group")
+  expect words.contains("2 hotel companies | Stack 2 | Stake 60%")
+  expect words.ends_with(
+    "Stack 1: 2 hotel companies, each held as shown | A; C | "
+      + "Stack 2: 2 hotel companies, each held as shown | B; D"
+  )
 }
 
 test "a name can't add markup" {

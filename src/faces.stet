@@ -13,17 +13,19 @@ pub const gray = "#8d98a1"
 pub const white = "#ffffff"
 pub const control_ink = "#1d6a66"
 pub const control_fill = "#bfe3dc"
-pub const flag_ink = "#b4500b"
+const flag_ink = "#b4500b"
 const flag_fill = "#fff3e3"
 
 const box_width = 192
 const padding = 10
 const figures_height = 24
 const banner_height = 20
-pub const sheet_step = 4  // How far each sheet of a stack shows behind the one in front.
+const sheet_step = 4  // How far each sheet of a stack shows behind the one in front.
 
+// A stack's number leads to its list of names below the chart.
 pub data Face {
   standing: Standing,
+  stack_number: Int?,
   names: List<Text>,
   heading: List<Text>,
   note: List<Text>,
@@ -31,21 +33,36 @@ pub data Face {
   votes: Text,
 }
 
-pub fn Face.new(card: Card, assessment: Assessment) -> Face {
+pub fn for_cards(cards: [Card], assessment: Assessment) -> List<Face> {
+  var all = List<Face>(), stack_count = 0
+  for card in cards {
+    is_stack = card.members.size > 1
+    if is_stack { stack_count += 1 }
+    all.push(Face(card, if is_stack { stack_count } else { none }, assessment))
+  }
+
+  all
+}
+
+fn Face.new(card: Card, stack_number: Int?, assessment: Assessment) -> Face {
   first = card.members[0]
   company = assessment.group.companies[first]
-  heading = if card.members.size > 1 { "{card.members.size} hotel companies" } else { company.name }
+  var heading = copy company.name, note = copy company.note
+  if stack_number is some(number) {
+    heading = "{card.members.size} hotel companies"
+    note = if note.is_empty() { "Stack {number}" } else { "{note} · Stack {number}" }
+  }
+
   Face {
     standing: assessment.standing(first),
+    stack_number,
     names: card.members.map(member => assessment.group.companies[member].name),
     heading: Style.name.wrap(heading, box_width - 2 * padding),
-    note: Style.small.wrap(company.note, box_width - 2 * padding),
+    note: Style.small.wrap(note, box_width - 2 * padding),
     stake: percent.text(assessment.interests[first].stake),
     votes: percent.text(assessment.interests[first].votes),
   }
 }
-
-pub fn Face.is_stack(self) -> Bool { @names.size > 1 }
 
 pub fn Face.size(self) -> Extent {
   Extent { width: box_width, height: @words_height() + 2 * padding + @footer_height() }
@@ -61,7 +78,7 @@ fn Face.footer_height(self) -> Int {
 
 pub fn Face.draw(self, frame: Rect) -> Html {
   var parts = List<Html>()
-  if @is_stack() {
+  if @stack_number is not none {
     for shift in [2 * sheet_step, sheet_step] {
       parts.push(outline(Rect { ..frame, x: frame.x + shift, y: frame.y + shift }, @standing))
     }
@@ -95,7 +112,14 @@ pub fn Face.draw(self, frame: Rect) -> Html {
   "<g class=\"{@standing.name}\"><title>{@names.join("\n")}</title>\n{parts}</g>\n"
 }
 
-pub fn outline(frame: Rect, standing: Standing) -> Html {
+// A box in miniature, for the legend.
+pub fn swatch(frame: Rect, standing: Standing) -> Html {
+  strip = Rect { ..frame, y: frame.y + frame.height - 8, height: 8 }
+  flag: Html = if standing.is_flagged() { rect(strip, flag_ink, flag_ink) } else { "" }
+  "{outline(frame, standing)}{flag}"
+}
+
+fn outline(frame: Rect, standing: Standing) -> Html {
   match standing {
     :parent => rect(frame, ink, ink)
     :controlled => rect(frame, control_fill, control_ink)

@@ -47,6 +47,21 @@ pub fn Style.wrap(self, text: Str, width: Int) -> List<Text> {
   lines
 }
 
+// Separates the items with semicolons, and breaks inside one only if it's wider than a line.
+pub fn Style.wrap_list(self, items: [Text], width: Int) -> List<Text> {
+  var lines = List<Text>()
+  for at, item in items {
+    entry = if at + 1 < items.size { "{item};" } else { item }
+    if lines.last() is some(last) and @width("{last} {entry}") <= width {
+      lines[lines.size - 1].add(" {entry}")
+    } else {
+      lines.append(@wrap(entry, width))
+    }
+  }
+
+  lines
+}
+
 fn Style.split_word(self, word: Str, width: Int) -> List<Text> {
   var pieces = List<Text>(), piece = ""
   for letter in unicode.graphemes(word) {
@@ -73,6 +88,10 @@ expect Style.name.wrap("Meridian Hotels and Resorts Ltd", 130)
   == ["Meridian Hotels and", "Resorts Ltd"]
 
 expect Style.name.wrap("京都庭園ホテル", 70) == ["京都庭園", "ホテル"]
+
+expect Style.name.wrap_list(["A Ltd", "B Ltd", "C and D Ltd"], 110)
+  == ["A Ltd; B Ltd;", "C and D Ltd"]
+
 expect Style.name.wrap("", 70).is_empty()
 expect Style.name.width("Hôtel") == Style.name.width("Hotel")
 
