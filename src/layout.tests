@@ -1,3 +1,4 @@
+import random
 import ./samples { GroupPlan }
 
 // The sizes vary from box to box, as they do with real names and labels.
@@ -94,4 +95,15 @@ test "awkward groups are readable" {
 test "any group is readable" (plan: GroupPlan) {
   companies = plan.build().companies
   expect_readable(companies.map(company => company.holdings.map(holding => holding.holder)))
+}
+
+// Generated plans are mostly small, and it takes a crowd for lines to compete for room.
+test "a crowded group is readable" {
+  var rng = random.new(each(0..6)), owners: List<List<Size>> = [[]]
+  for at in 1..40 {
+    count = [0, 1, 1, 1, 1, 2, 2, 3][rng.below(8)]
+    owners.push(Set.of(List<Size>.filled_by(count, _ => rng.below(at))).keys())
+  }
+
+  expect_readable(owners)
 }

@@ -29,6 +29,9 @@ END
 expect_exit 0 "$PROGRAM" table in
 expect_text out 'Controlled, low stake  ≈33.33%'
 
+expect_exit 0 "$PROGRAM" chart in -o chart.svg
+expect_text chart.svg 'Stake ≈33.33%'
+
 expect_exit 2 "$PROGRAM" table missing
 expect_text err 'no such file or folder'
 
