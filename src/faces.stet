@@ -9,7 +9,7 @@ import ./stacks { Card }
 
 pub const ink = "#1c2b36"
 pub const soft_ink = "#55626d"
-pub const gray = "#8d98a1"
+pub const gray = "#77838d"
 pub const white = "#ffffff"
 pub const control_ink = "#1d6a66"
 pub const control_fill = "#bfe3dc"

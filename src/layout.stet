@@ -67,7 +67,7 @@ fn Columns.new(shapes: [Shape], nodes: [Node], order: Order) -> Columns {
   widths.grow_to(nodes.size, 0)
   offsets.grow_to(nodes.size, [0])
 
-  steps = spacing.solve(nodes.size, gaps(nodes, order, widths), pulls(nodes, offsets))
+  steps = spacing.solve(nodes.size, gaps(nodes, order, widths), pulls(nodes, shapes.size, offsets))
   left_edge = List.filled_by(nodes.size, at => steps[at] * grid - widths[at] / 2).min() else 0
   centers = steps.map(step => step * grid - left_edge)
   ports = List.filled_by(nodes.size, at => {
@@ -121,17 +121,14 @@ fn gaps(nodes: [Node], order: Order, widths: [Int]) -> List<Gap> {
   all
 }
 
-// Lower lines pull harder, so a box stands over what it holds sooner than under its owner.
-fn pulls(nodes: [Node], port_offsets: [List<Int>]) -> List<Pull> {
+// Lower lines pull harder, so a box stands over what it holds sooner than under its owner. Two
+// waypoints pull harder still, which keeps a long line straight.
+fn pulls(nodes: [Node], box_count: Size, port_offsets: [List<Int>]) -> List<Pull> {
   var all = List<Pull>()
   for at, node in nodes {
     for line, upper in node.above {
-      all.push(Pull {
-        from: at,
-        to: upper,
-        offset: port_offsets[at][line] / grid,
-        weight: 2 * node.row,
-      })
+      weight = node.row * if at >= box_count and upper >= box_count { 8 } else { 2 }
+      all.push(Pull { from: at, to: upper, offset: port_offsets[at][line] / grid, weight })
     }
   }
 

@@ -84,6 +84,11 @@ test "an owner is centered over what it holds, and a joint venture between its o
   expect centers == [180, 84, 276, 180, 180]
 }
 
+test "a line that passes several rows stays straight beside them" {
+  layout = lay_out(shapes_for([[], [0], [0], [], [1, 2, 3], [0, 4]]))
+  expect layout.boxes[5].lines[0].corners.size <= 6
+}
+
 test "awkward groups are readable" {
   expect_readable([[]])
   expect_readable([[], [], []])
