@@ -16,7 +16,7 @@ pub data Company {
 
 pub type Right = shares | votes
 
-pub fn Holding.part(self, right: Right) -> read Fraction {
+fn Holding.part(self, right: Right) -> read Fraction {
   match right {
     :shares => @shares
     :votes => @votes
@@ -28,7 +28,7 @@ pub type Group { pub readonly companies: List<Company>, pub readonly parent: Siz
   claim every company in @companies { company.is_within_whole() }
 
 // This order rules out a circle, and lets one pass work out every stake.
-pub fn holders_come_first(companies: [Company]) -> Bool {
+fn holders_come_first(companies: [Company]) -> Bool {
   every at, company in companies { company.holdings.all(holding => holding.holder < at) }
 }
 
@@ -36,7 +36,8 @@ pub spec fn exact_total(holdings: [Holding], right: Right) -> Ratio {
   claim result.top >= 0, result.bottom > 0
 
   last = holdings.last() else return Ratio { top: 0, bottom: 1 }
-  exact_total(holdings[..holdings.size - 1], right).plus(last.part(right).value())
+  portion = if right is :shares { last.shares } else { last.votes }
+  exact_total(holdings[..holdings.size - 1], right).plus(portion.value())
 }
 
 pub spec fn Company.is_within_whole(self) -> Bool {
