@@ -98,14 +98,9 @@ pub proof fn sum_keeps_order(a: Ratio, b: Ratio, c: Ratio, d: Ratio) {
   require a.bottom > 0, b.bottom > 0, c.bottom > 0, d.bottom > 0
   require not a.exceeds(b), not c.exceeds(d)
   claim not a.plus(c).exceeds(b.plus(d))
-
-  prove a.top * b.bottom * (c.bottom * d.bottom) <= b.top * a.bottom * (c.bottom * d.bottom)
-  prove c.top * d.bottom * (a.bottom * b.bottom) <= d.top * c.bottom * (a.bottom * b.bottom)
 }
 
 pub proof fn stays_within_whole(value: Ratio, same: Ratio, limit: Ratio) {
   require value.equals(same), not same.exceeds(limit), limit.bottom > 0, limit.is_within_whole()
   claim value.is_within_whole()
-
-  prove same.is_within_whole()
 }

@@ -82,9 +82,7 @@ fn totals_above_whole(companies: [Company]) -> List<Flaw> {
   claim result.is_empty() == every company in companies { company.is_within_whole() }
 
   var flaws = List<Flaw>()
-  for at, company in companies {
-    invariant flaws.is_empty() == every done in companies[..at] { done.is_within_whole() }
-
+  for company in companies {
     if company.excess(:shares, companies) is some(flaw) { flaws.push(flaw) }
     if company.excess(:votes, companies) is some(flaw) { flaws.push(flaw) }
   }

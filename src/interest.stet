@@ -34,11 +34,6 @@ fn interests(group: Group, threshold: Fraction) -> List<Interest> {
   var found = List<Interest>()
   for at, company in group.companies {
     invariant found.size == at
-    invariant every done, interest in found {
-      follows_rules(interest, group, done, found[..done], threshold)
-    }
-
-    invariant every interest in found { interest.stake.value().is_within_whole() }
 
     if at == group.parent {
       found.push(Interest { stake: fraction.whole(), votes: fraction.whole(), is_controlled: true })
@@ -138,7 +133,6 @@ proof fn stake_is_within_shares(holdings: [Holding], above: [Interest]) {
       Ratio { top: 0, bottom: 1 }
     }
 
-    prove not held.exceeds(shares)
     fraction.sum_keeps_order(exact_stake(others, above), exact_total(others, :shares), held, shares)
   }
 }

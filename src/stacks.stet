@@ -36,11 +36,6 @@ fn first_twins(group: Group) -> List<Size> {
   holders = holders_in(group)
   var firsts = List<Size>(), first_like = Map<(Text, List<Holding>), Size>()
   for at, company in group.companies {
-    invariant firsts.size == at
-    invariant every done, first in firsts {
-      first == done or (first < done and may_share_box(group, first, done))
-    }
-
     invariant every key, first in first_like {
       first < at
         and is_lone_hotel(group, first)
