@@ -21,3 +21,21 @@
 5. A jointly owned company is below its owners and between them.
 6. Every holding has its own label, on a line that I can follow: no box covers another, no line runs
    through a box, and two holders' lines never run along each other.
+
+## Other rules
+- The parent is drawn dark, and not in the shade of a controlled company. It may have holders of its
+  own, which are outside the group.
+- Holdings may add up to less than the whole. The rest belongs to others who aren't drawn, and the
+  threshold is measured against all of a company's votes.
+- Names match whatever their case and spacing, and can't contain `|`.
+- A second holding between the same two companies is refused, so classes of shares have to be
+  combined on one line. So is a portion with no `%` or `/`, and a threshold above 100%.
+- A refusal lists every mistaken line. If there are none, it lists every total above the whole, and
+  the first circle that's found. The output file is left as it was, and can't be the listing itself.
+- Percentages have at most two decimals, and a tie rounds up. A rounded one is marked with ≈, and one
+  that would round to nothing or to the whole reads <0.01% or >99.99%.
+- Two identical hotels are enough for a stack, even if they're jointly owned. A hotel that nobody
+  holds keeps its own box. Each stack's names are listed below the chart.
+- "Between its owners" means that a box's center is between those of its leftmost and rightmost owner.
+- The same listing always gives the same chart. Companies keep their listed order, except where
+  joint ownership moves them.
