@@ -85,8 +85,9 @@ test "an owner is centered over what it holds, and a joint venture between its o
 }
 
 test "a line that passes several rows stays straight beside them" {
-  layout = lay_out(shapes_for([[], [0], [0], [], [1, 2, 3], [0, 4]]))
-  expect layout.boxes[5].lines[0].corners.size <= 6
+  // The line from 1 to 5 passes two rows, and only steps sideways once.
+  layout = lay_out(shapes_for([[], [0], [1], [1], [0, 2], [1, 4], [1, 3]]))
+  expect layout.boxes[5].lines[0].corners.size == 4
 }
 
 test "awkward groups are readable" {
