@@ -2,18 +2,12 @@ import ./fraction
 import ./group { Group }
 import ./listing
 import ./percent
+import ./picture { Picture, contents, read_svg }
 import ./samples { GroupPlan, Twelfths }
 
 fn chart_of(text: Str) -> Text {
   listed = listing.parse(text)
   svg(Assessment(Group(listed.companies, 0), fraction.of(1, 2)), listed.title)
-}
-
-// The contents of each element with this tag. The chart never nests one in another of its kind.
-fn contents(source: Str, tag: Str) -> List<Text> {
-  source.split_text("<{tag}")
-    .list()[1..]
-    .map(rest => { copy (rest.cut('>').1 else "").cut_text("</{tag}>").0 })
 }
 
 // A box or a label, as a reader of the SVG finds it.
@@ -114,4 +108,62 @@ test "each company is drawn once, with its own figures, shading and labels" (
         == if shares == votes { shares } else { "{shares} shares | {votes} votes" }
     }
   }
+}
+
+// A line as (holder, company, label, whether it's green). A line to a stack stands for several.
+type Traced = (Text, Text, Text, Bool)
+
+fn traced(seen: Picture) -> List<Traced> {
+  seen.links
+    .flat_map(link => {
+      holder = seen.boxes[link.holder].names.join("+")
+      is_green = link.stroke.color == faces.control_ink
+      expect is_green or link.stroke.color == faces.gray
+      seen.boxes[link.held].names.map(
+        name => (copy holder, copy name, copy link.label.words, is_green)
+      )
+    })
+    .sorted()
+}
+
+test "each owner's line has its own figure, and is green only if that owner's votes are ours" {
+  source = chart_of("""
+    company: Top
+    company: Partner
+    company: Ours
+    company: Theirs
+    hotel: Inn
+    holding: Top | Ours | 70%
+    holding: Partner | Ours | 30%
+    holding: Top | Theirs | 20%
+    holding: Partner | Theirs | 80%
+    holding: Ours | Inn | 55%
+    holding: Theirs | Inn | 45%
+    """)
+
+  expect traced(read_svg(source)) == [
+    ("Ours", "Inn", "55%", true),
+    ("Partner", "Ours", "30%", false),
+    ("Partner", "Theirs", "80%", false),
+    ("Theirs", "Inn", "45%", false),
+    ("Top", "Ours", "70%", true),
+    ("Top", "Theirs", "20%", true),
+  ]
+}
+
+fn expect_lines_match_holdings(assessment: Assessment, seen: Picture) {
+  companies = assessment.group.companies
+  expected: List<Traced> = companies.flat_map(company => company.holdings.map(holding => {
+    (shares, votes) = (percent.text(holding.shares), percent.text(holding.votes))
+    label = if holding.shares == holding.votes { shares } else { "{shares} shares | {votes} votes" }
+    is_ours = assessment.interests[holding.holder].is_controlled
+    (copy companies[holding.holder].name, copy company.name, label, is_ours)
+  }))
+
+  expect traced(seen) == expected.sorted()
+}
+
+test "following the lines gives back the holdings" (plan: GroupPlan, twelfths: Twelfths) {
+  assessment = Assessment(plan.build(), fraction.of(twelfths, 12))
+  expect_lines_match_holdings(assessment, read_svg(svg(assessment, none)))
 }

@@ -1,4 +1,5 @@
 import random
+import ./picture { overlap }
 import ./samples { GroupPlan }
 
 // The sizes vary from box to box, as they do with real names and labels.
@@ -16,25 +17,10 @@ fn shapes_for(owners: [List<Size>]) -> List<Shape> {
 
 fn Rect.center(self) -> Int { @x + @width / 2 }
 
-fn Rect.overlaps(self, other: Rect) -> Bool {
-  @x < other.x + other.width
-    and other.x < @x + @width
-    and @y < other.y + other.height
-    and other.y < @y + @height
-}
-
-// Each straight piece of a line, as a rectangle with no width or no height.
-fn Line.pieces(self) -> List<Rect> {
-  List.filled_by(@corners.size - 1, at => {
-    (a, b) = (@corners[at], @corners[at + 1])
-    Rect { x: min(a.x, b.x), y: min(a.y, b.y), width: (a.x - b.x).abs(), height: (a.y - b.y).abs() }
-  })
-}
-
 // Whether two pieces go the same way, and touch or nearly do.
 fn run_together(a: Rect, b: Rect) -> Bool {
   (a.width == 0) == (b.width == 0)
-    and a.overlaps(Rect { x: b.x - 4, y: b.y - 4, width: b.width + 8, height: b.height + 8 })
+    and overlap(a, Rect { x: b.x - 4, y: b.y - 4, width: b.width + 8, height: b.height + 8 })
 }
 
 fn expect_readable(owners: [List<Size>]) {
@@ -60,18 +46,18 @@ fn expect_readable(owners: [List<Size>]) {
   }
 
   solids = frames + lines.map(((_, line)) => line.label)
-  for at, solid in solids { expect not solids[..at].any(other => other.overlaps(solid)) }
+  for at, solid in solids { expect not solids[..at].any(other => overlap(other, solid)) }
   for frame in frames {
     expect frame.x >= 0 and frame.x + frame.width <= layout.size.width
     expect frame.y >= 0 and frame.y + frame.height <= layout.size.height
   }
 
-  pieces = lines.map(((_, line)) => line.pieces())
+  pieces = lines.map(((_, line)) => picture.pieces(line.corners))
   for at, (owner, line) in lines {
     for piece in pieces[at] {
       expect (piece.width == 0) != (piece.height == 0)
       expect 0 <= piece.x and piece.x + piece.width <= layout.size.width
-      expect solids.all(solid => solid == line.label or not solid.overlaps(piece))
+      expect solids.all(solid => solid == line.label or not overlap(solid, piece))
       for other in 0..at {
         expect lines[other].0 == owner or not pieces[other].any(each => run_together(each, piece))
       }

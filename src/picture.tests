@@ -1,0 +1,134 @@
+// Reads a chart's SVG back, so that tests can judge what a person would see in it. What belongs
+// together is worked out from where things are, and not from the order that they're written in.
+import ./layout { Point, Rect }
+
+// A company's box or a holding's label. Only a box has `names`, and only a stack has more than one
+// sheet. `frame` and `fill` are those of the sheet in front.
+pub data Panel { names: List<Text>, words: Text, frame: Rect, fill: Text, sheets: List<Rect> }
+
+pub data Stroke { corners: List<Point>, color: Text, width: Int }
+
+// A line, with the positions in `boxes` of the two that it joins, and the label that's on it.
+pub data Link { holder: Size, held: Size, stroke: Stroke, label: Panel }
+
+pub data Picture { boxes: List<Panel>, links: List<Link> }
+
+pub fn read_svg(source: Str) -> Picture {
+  // Later parts are painted over earlier ones, so these have to come in this order.
+  (_, after_wash) = group_at(source, `<g class="wash">`)
+  (lines, after_lines) = group_at(after_wash, `<g class="lines">`)
+  fronts = after_lines.cut_text("<g transform").0
+
+  panels = contents(fronts, "g").map(inner => read_panel(inner))
+  boxes = panels.filter(panel => not panel.names.is_empty())
+  labels = panels.filter(panel => panel.names.is_empty())
+  links = tags(lines, "path").map(tag => follow(read_stroke(tag), boxes, labels))
+  expect labels.all(label => links.count(link => link.label == label) == 1)
+  Picture { boxes, links }
+}
+
+fn follow(stroke: Stroke, boxes: [Panel], labels: [Panel]) -> Link {
+  (start, end) = (stroke.corners[0], stroke.corners[stroke.corners.size - 1])
+  holder = boxes.find_where(box => start.y == bottom(box.frame) and spans(box.frame, start.x))
+    else panic("a line starts at the bottom of a box")
+  held = boxes.find_where(box => end.y == box.frame.y and spans(box.frame, end.x))
+    else panic("a line ends at the top of a box")
+
+  crossed = pieces(stroke.corners)
+  on_line = labels.filter(label => crossed.any(piece => overlap(label.frame, piece)))
+  expect on_line.size == 1
+  Link { holder, held, stroke, label: on_line[0] }
+}
+
+fn read_panel(inner: Str) -> Panel {
+  // A banner is a rectangle too, but a lower one.
+  rects = tags(inner, "rect")
+  sheets = rects.filter(tag => number(tag, "height") == number(rects[0], "height"))
+  front = sheets[sheets.size - 1]
+  Panel {
+    names: contents(inner, "title").flat_map(title => title.lines().map(name => copy name)),
+    words: contents(inner, "text").join(" | "),
+    frame: read_rect(front),
+    fill: attribute(front, "fill"),
+    sheets: sheets.map(tag => read_rect(tag)),
+  }
+}
+
+fn read_rect(tag: Str) -> Rect {
+  Rect {
+    x: number(tag, "x"),
+    y: number(tag, "y"),
+    width: number(tag, "width"),
+    height: number(tag, "height"),
+  }
+}
+
+const largest_curve = 12
+
+// A path has to be made of upright and level pieces, with no more than a small curve between two.
+fn read_stroke(tag: Str) -> Stroke {
+  steps: List<Text> = attribute(tag, "d").words().map(step => copy step)
+  points = steps.map(step => read_point(step.trim_chars(ascii_set("MLQ"))))
+  expect steps[0].starts_with("M") and not steps[1..].any(step => step.starts_with("M"))
+  expect pieces(points).all(piece => piece.width == 0 or piece.height == 0)
+
+  var corners: List<Point> = [points[0]]
+  for at, step in steps {
+    if step.starts_with("Q") {
+      expect length(points[at - 1..at + 2]) <= largest_curve
+      corners.push(points[at])
+    }
+  }
+
+  corners.push(points[points.size - 1])
+  expect length(points) == length(corners)
+  expect attribute(tag, "fill") == "none"
+  Stroke { corners, color: attribute(tag, "stroke"), width: number(tag, "stroke-width") }
+}
+
+fn read_point(text: Str) -> Point {
+  [x, y] = text.split(',').filter_map(part => part.to_int()) else panic("a point is two numbers")
+  Point { x, y }
+}
+
+// Each straight piece between two points, as a rectangle with no width or no height.
+pub fn pieces(points: [Point]) -> List<Rect> {
+  List.filled_by(points.size - 1, at => {
+    (a, b) = (points[at], points[at + 1])
+    Rect { x: min(a.x, b.x), y: min(a.y, b.y), width: (a.x - b.x).abs(), height: (a.y - b.y).abs() }
+  })
+}
+
+fn length(points: [Point]) -> Int { pieces(points).sum(piece => piece.width + piece.height) }
+
+fn right(rect: Rect) -> Int { rect.x + rect.width }
+fn bottom(rect: Rect) -> Int { rect.y + rect.height }
+fn spans(rect: Rect, x: Int) -> Bool { rect.x < x < right(rect) }
+
+pub fn overlap(a: Rect, b: Rect) -> Bool {
+  a.x < right(b) and b.x < right(a) and a.y < bottom(b) and b.y < bottom(a)
+}
+
+// Returns what's inside the group that begins with `opening`, and what follows that group.
+fn group_at(source: Str, opening: Str) -> (Text, Text) {
+  (inner, after) = (source.cut_text(opening).1 else panic("the group is there")).cut_text("</g>")
+  (inner, after else panic("the group is closed"))
+}
+
+// The contents of each element with this name. The chart never nests one in another of its kind.
+pub fn contents(source: Str, name: Str) -> List<Text> {
+  source.split_text("<{name}")
+    .list()[1..]
+    .map(rest => { copy (rest.cut('>').1 else "").cut_text("</{name}>").0 })
+}
+
+// The attributes of each element with this name.
+fn tags(source: Str, name: Str) -> List<Text> {
+  source.split_text("<{name}").list()[1..].map(rest => copy rest.cut('>').0)
+}
+
+fn attribute(tag: Str, name: Str) -> Text {
+  (tag.cut_text(" {name}=\"").1 else panic("the attribute is there")).cut('"').0
+}
+
+fn number(tag: Str, name: Str) -> Int { attribute(tag, name).to_int() else panic("it's a number") }
