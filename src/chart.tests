@@ -2,7 +2,7 @@ import ./fraction
 import ./group { Group }
 import ./listing
 import ./percent
-import ./picture { Picture, contents, read_svg }
+import ./picture { Panel, Picture, contents, covers, overlap, read_svg, widened }
 import ./samples { GroupPlan, Twelfths }
 
 fn chart_of(text: Str) -> Text {
@@ -166,4 +166,81 @@ fn expect_lines_match_holdings(assessment: Assessment, seen: Picture) {
 test "following the lines gives back the holdings" (plan: GroupPlan, twelfths: Twelfths) {
   assessment = Assessment(plan.build(), fraction.of(twelfths, 12))
   expect_lines_match_holdings(assessment, read_svg(svg(assessment, none)))
+}
+
+// Whether the wash shows all around a box. One that it doesn't surround has to be clear of it.
+fn is_washed(box: Panel, seen: Picture) -> Bool {
+  if seen.wash_areas.any(area => covers(area, widened(box.frame, 4))) { return true }
+
+  bands = seen.wash_bands.flat_map(band => {
+    picture.pieces(band.corners).map(piece => widened(piece, band.width / 2))
+  })
+
+  expect not (seen.wash_areas + bands).any(area => box.sheets.any(sheet => overlap(area, sheet)))
+  false
+}
+
+test "the wash leaves out an uncontrolled company, even between two controlled ones" {
+  seen = read_svg(chart_of("""
+    company: Top
+    company: Left
+    company: Half
+    company: Right
+    company: Below
+    holding: Top | Left | 10% | 51%
+    holding: Top | Half | 90% | 50%
+    holding: Top | Right | 100%
+    holding: Half | Below | 100%
+    """))
+
+  expect seen.boxes.filter(box => is_washed(box, seen)).flat_map(box => box.names)
+    == ["Top", "Left", "Right"]
+}
+
+fn expect_only_control_shaded(assessment: Assessment, seen: Picture) {
+  var is_ours = List<Bool>()
+  for box in seen.boxes {
+    for name in box.names {
+      at = assessment.group.companies.find_where(company => company.name == name)
+        else panic("a box names a listed company")
+      is_parent = at == assessment.group.parent
+      is_controlled = assessment.interests[at].votes.exceeds(assessment.threshold)
+      expect is_washed(box, seen) == (is_parent or is_controlled)
+      expect box.fill
+        == if is_parent {
+          faces.ink
+        } else if is_controlled {
+          faces.control_fill
+        } else {
+          faces.white
+        }
+    }
+
+    is_ours.push(box.fill != faces.white)
+  }
+
+  // The wash joins the controlled part up, along the lines that give control.
+  expect seen.wash_bands.map(band => band.corners)
+    == seen.links
+      .filter(link => is_ours[link.holder] and is_ours[link.held])
+      .map(link => link.stroke.corners)
+}
+
+test "just the parent and the companies that it controls are shaded" (
+  plan: GroupPlan,
+  twelfths: Twelfths,
+) {
+  assessment = Assessment(plan.build(), fraction.of(twelfths, 12))
+  expect_only_control_shaded(assessment, read_svg(svg(assessment, none)))
+}
+
+test "a crowded chart shows all of that too" {
+  assessment = Assessment(samples.crowded_plan(each(0..8)).build(), fraction.of(1, 2))
+  seen = read_svg(svg(assessment, none))
+  expect seen.links.any(link => {
+    link.stroke.color == faces.gray and seen.boxes[link.held].fill == faces.control_fill
+  })
+
+  expect_lines_match_holdings(assessment, seen)
+  expect_only_control_shaded(assessment, seen)
 }

@@ -1,5 +1,6 @@
 // Reads a chart's SVG back, so that tests can judge what a person would see in it. What belongs
 // together is worked out from where things are, and not from the order that they're written in.
+import ./faces
 import ./layout { Point, Rect }
 
 // A company's box or a holding's label. Only a box has `names`, and only a stack has more than one
@@ -11,11 +12,17 @@ pub data Stroke { corners: List<Point>, color: Text, width: Int }
 // A line, with the positions in `boxes` of the two that it joins, and the label that's on it.
 pub data Link { holder: Size, held: Size, stroke: Stroke, label: Panel }
 
-pub data Picture { boxes: List<Panel>, links: List<Link> }
+// The wash is made of areas, and of bands along lines.
+pub data Picture {
+  boxes: List<Panel>,
+  links: List<Link>,
+  wash_areas: List<Rect>,
+  wash_bands: List<Stroke>,
+}
 
 pub fn read_svg(source: Str) -> Picture {
   // Later parts are painted over earlier ones, so these have to come in this order.
-  (_, after_wash) = group_at(source, `<g class="wash">`)
+  (wash, after_wash) = group_at(source, `<g class="wash">`)
   (lines, after_lines) = group_at(after_wash, `<g class="lines">`)
   fronts = after_lines.cut_text("<g transform").0
 
@@ -24,7 +31,13 @@ pub fn read_svg(source: Str) -> Picture {
   labels = panels.filter(panel => panel.names.is_empty())
   links = tags(lines, "path").map(tag => follow(read_stroke(tag), boxes, labels))
   expect labels.all(label => links.count(link => link.label == label) == 1)
-  Picture { boxes, links }
+  expect tags(wash, "rect").all(tag => attribute(tag, "fill") != faces.white)
+  Picture {
+    boxes,
+    links,
+    wash_areas: tags(wash, "rect").map(tag => read_rect(tag)),
+    wash_bands: tags(wash, "path").map(tag => read_stroke(tag)),
+  }
 }
 
 fn follow(stroke: Stroke, boxes: [Panel], labels: [Panel]) -> Link {
@@ -107,6 +120,17 @@ fn spans(rect: Rect, x: Int) -> Bool { rect.x < x < right(rect) }
 
 pub fn overlap(a: Rect, b: Rect) -> Bool {
   a.x < right(b) and b.x < right(a) and a.y < bottom(b) and b.y < bottom(a)
+}
+
+pub fn covers(outer: Rect, inner: Rect) -> Bool {
+  outer.x <= inner.x
+    and right(inner) <= right(outer)
+    and outer.y <= inner.y
+    and bottom(inner) <= bottom(outer)
+}
+
+pub fn widened(rect: Rect, by: Int) -> Rect {
+  Rect { x: rect.x - by, y: rect.y - by, width: rect.width + 2 * by, height: rect.height + 2 * by }
 }
 
 // Returns what's inside the group that begins with `opening`, and what follows that group.

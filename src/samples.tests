@@ -1,4 +1,5 @@
 // Builds groups for the tests of several modules.
+import random
 import ./fraction
 import ./group { Company, Group, Holding }
 
@@ -48,6 +49,38 @@ fn CompanyPlan.holdings_among(self, earlier: Int) -> List<Holding> {
   }
 
   holdings
+}
+
+// Generated plans are mostly small, and seldom have a partner in a company that's controlled. This
+// one has some thirty companies, with partners, stacks and joint ventures on several levels.
+pub fn crowded_plan(seed: Int) -> GroupPlan {
+  // It begins with the parent, three subsidiaries, a partner, and a venture that we control.
+  first = CompanyPlan { holdings: [], is_hotel: false, is_abroad: false, twins: 0 }
+  ours = CompanyPlan { ..first, holdings: [HoldingPlan { holder: 0, shares: 12, votes: 12 }] }
+  split: List<HoldingPlan> = [
+    HoldingPlan { holder: 1, shares: 5, votes: 8 },
+    HoldingPlan { holder: 4, shares: 7, votes: 4 },
+  ]
+  var others: List<CompanyPlan> = [
+    ours,
+    ours,
+    ours,
+    first,
+    CompanyPlan { ..first, holdings: split },
+  ]
+  var rng = random.new(seed)
+  for at in 6..24 {
+    holdings = List.filled_by([0, 1, 1, 1, 2, 2, 2, 3][rng.below(8)], _ => HoldingPlan {
+      holder: u8(rng.below(at)),
+      shares: Twelfths(rng.below(9) + 4),
+      votes: Twelfths(rng.below(6) + 6),
+    })
+
+    twins = Twins([0, 0, 0, 0, 1, 2][rng.below(6)])
+    others.push(CompanyPlan { holdings, is_hotel: true, is_abroad: at % 3 == 0, twins })
+  }
+
+  GroupPlan { first, others, parent: 0 }
 }
 
 // Builds a group whose parent is company 0, from (holder, company, % of shares, % of votes).
