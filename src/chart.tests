@@ -3,6 +3,7 @@ import ./group { Group }
 import ./listing
 import ./percent
 import ./picture { Panel, Picture, contents, covers, overlap, read_svg, widened }
+import ./readable
 import ./samples { GroupPlan, Twelfths }
 
 fn chart_of(text: Str) -> Text {
@@ -234,6 +235,63 @@ test "just the parent and the companies that it controls are shaded" (
   expect_only_control_shaded(assessment, read_svg(svg(assessment, none)))
 }
 
+// These have the sizes that real names and figures give them, which the layout's own tests don't.
+fn expect_readable(seen: Picture) {
+  var boxes = seen.boxes.map(box => layout.Placed { frame: box.frame, lines: [] })
+  var owners = List.filled(boxes.size, List<Size>())
+  for link in seen.links {
+    line = layout.Line { corners: link.stroke.corners, label: link.label.frame }
+    boxes[link.held].lines.push(line)
+    owners[link.held].push(link.holder)
+  }
+
+  size = Extent { width: seen.room.x + seen.room.width, height: seen.room.y + seen.room.height }
+  readable.expect_rules(Layout { size, boxes }, owners)
+  expect seen.wash_areas.all(area => covers(seen.room, area))
+
+  panels = seen.boxes + seen.links.map(link => link.label)
+  for at, panel in panels {
+    expect (panel.sheets.size > 1) == (panel.names.size > 1)
+    for sheet in panel.sheets {
+      expect covers(seen.room, sheet)
+      expect not panels[..at].any(other => other.sheets.any(each => overlap(each, sheet)))
+    }
+
+    for index, area in panel.writing {
+      expect covers(panel.frame, area)
+      expect not panel.writing[..index].any(other => overlap(other, area))
+    }
+  }
+
+  sheets = seen.boxes.flat_map(box => box.sheets)
+  for link in seen.links {
+    expect not picture.pieces(link.stroke.corners)
+      .any(piece => sheets.any(sheet => overlap(sheet, piece)))
+  }
+}
+
+test "the longest figures and long names stay inside their boxes and labels" {
+  long = "Grand Hôtel des Thermes et du Casino de Saint-Jean-de-Luz Exploitation SAS"
+  expect_readable(read_svg(chart_of("""
+    title: {long}, {long}
+    company: Top
+    company: {"W".repeat(40)}
+    company: Fund
+    company: {long} | {long}
+    hotel: A | {long}
+    hotel: B | {long}
+    holding: Top | {long} | 99.999% | 1/3
+    holding: {"W".repeat(40)} | {long} | 0.0001% | 1/3
+    holding: Fund | {long} | 0.0001% | 1/3
+    holding: Top | A | 99.999%
+    holding: Top | B | 99.999%
+    """)))
+}
+
+test "any chart is readable" (plan: GroupPlan, twelfths: Twelfths) {
+  expect_readable(read_svg(svg(Assessment(plan.build(), fraction.of(twelfths, 12)), none)))
+}
+
 test "a crowded chart shows all of that too" {
   assessment = Assessment(samples.crowded_plan(each(0..8)).build(), fraction.of(1, 2))
   seen = read_svg(svg(assessment, none))
@@ -243,4 +301,5 @@ test "a crowded chart shows all of that too" {
 
   expect_lines_match_holdings(assessment, seen)
   expect_only_control_shaded(assessment, seen)
+  expect_readable(seen)
 }

@@ -2,18 +2,28 @@
 // together is worked out from where things are, and not from the order that they're written in.
 import ./faces
 import ./layout { Point, Rect }
+import ./lettering { Style }
 
 // A company's box or a holding's label. Only a box has `names`, and only a stack has more than one
-// sheet. `frame` and `fill` are those of the sheet in front.
-pub data Panel { names: List<Text>, words: Text, frame: Rect, fill: Text, sheets: List<Rect> }
+// sheet. `frame` and `fill` are those of the sheet in front. `writing` is where each text is.
+pub data Panel {
+  names: List<Text>,
+  words: Text,
+  writing: List<Rect>,
+  frame: Rect,
+  fill: Text,
+  sheets: List<Rect>,
+}
 
 pub data Stroke { corners: List<Point>, color: Text, width: Int }
 
 // A line, with the positions in `boxes` of the two that it joins, and the label that's on it.
 pub data Link { holder: Size, held: Size, stroke: Stroke, label: Panel }
 
-// The wash is made of areas, and of bands along lines.
+// The wash is made of areas, and of bands along lines. `room` is the part of the page between the
+// heading and the legend, measured from the same origin as the rest.
 pub data Picture {
+  room: Rect,
   boxes: List<Panel>,
   links: List<Link>,
   wash_areas: List<Rect>,
@@ -33,11 +43,29 @@ pub fn read_svg(source: Str) -> Picture {
   expect labels.all(label => links.count(link => link.label == label) == 1)
   expect tags(wash, "rect").all(tag => attribute(tag, "fill") != faces.white)
   Picture {
+    room: read_room(source),
     boxes,
     links,
     wash_areas: tags(wash, "rect").map(tag => read_rect(tag)),
     wash_bands: tags(wash, "path").map(tag => read_stroke(tag)),
   }
+}
+
+fn read_room(source: Str) -> Rect {
+  [diagram, key] = tags(source, "g")
+      .filter(tag => tag.starts_with(" transform"))
+      .map(tag => copy attribute(tag, "transform").trim_prefix("translate(").trim_suffix(")"))
+      .map(shift => read_point(shift.replace(" ", ",")))
+    else panic("there's a diagram and a legend")
+
+  page = tags(source, "svg")[0]
+  (width, height) = (number(page, "width"), number(page, "height"))
+  expect attribute(page, "viewBox") == "0 0 {width} {height}"
+  expect key.y < height
+
+  heading = read_writing(source.cut_text("<g ").0)
+  top = heading.map(line => bottom(line)).max() else panic("there's a title")
+  Rect { x: -diagram.x, y: top - diagram.y, width, height: key.y - top }
 }
 
 fn follow(stroke: Stroke, boxes: [Panel], labels: [Panel]) -> Link {
@@ -61,10 +89,37 @@ fn read_panel(inner: Str) -> Panel {
   Panel {
     names: contents(inner, "title").flat_map(title => title.lines().map(name => copy name)),
     words: contents(inner, "text").join(" | "),
+    writing: read_writing(inner),
     frame: read_rect(front),
     fill: attribute(front, "fill"),
     sheets: sheets.map(tag => read_rect(tag)),
   }
+}
+
+// Widths are the program's own estimates, since a test has no font to measure.
+fn read_writing(source: Str) -> List<Rect> {
+  all_tags = tags(source, "text")
+  var areas = List<Rect>()
+  for at, text in contents(source, "text") {
+    tag = all_tags[at]
+    size = number(tag, "font-size")
+    style = Style.all.first_where(each => each.size == size) else panic("a size is a style's")
+    width = style.width(text.replace("&lt;", "<").replace("&gt;", ">"))
+    before = match attribute(tag, "text-anchor")[..] {
+      "middle" => width / 2
+      "end" => width
+      else => 0
+    }
+
+    areas.push(Rect {
+      x: number(tag, "x") - before,
+      y: number(tag, "y") - size * 4 / 5,
+      width,
+      height: size,
+    })
+  }
+
+  areas
 }
 
 fn read_rect(tag: Str) -> Rect {
