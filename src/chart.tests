@@ -303,3 +303,19 @@ test "a crowded chart shows all of that too" {
   expect_only_control_shaded(assessment, seen)
   expect_readable(seen)
 }
+
+test "subsidiaries keep their listed order, even if a hotel is listed before its holder" {
+  seen = read_svg(chart_of("""
+    company: Top
+    hotel: Inn
+    company: First
+    company: Second
+    holding: Top | First | 100%
+    holding: Top | Second | 100%
+    holding: Second | Inn | 100%
+    """))
+
+  subsidiaries = seen.links.filter(link => link.holder == 0).map(link => seen.boxes[link.held])
+  expect subsidiaries.sorted_by(box => box.frame.x).flat_map(box => box.names)
+    == ["First", "Second"]
+}

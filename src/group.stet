@@ -51,7 +51,7 @@ pub type Flaw =
 
 pub data Refusal { flaws: List<Flaw> }
 
-// Keeps the companies in the order given, except that each one's holders move ahead of it.
+// Keeps the companies in the order given, except that each one waits for its holders.
 pub fn Group.new(listed: [Company], parent: Size) -> Group fails Refusal {
   require parent < listed.size
 
@@ -59,11 +59,13 @@ pub fn Group.new(listed: [Company], parent: Size) -> Group fails Refusal {
     for holding in company.holdings { edges.add(holding.holder) }
   })
 
-  order = holders.reverse_toposort() catch cycle {
+  top_down = holders.reverse_toposort() catch cycle {
     circle = Flaw.circle(cycle.nodes.reversed().map(at => listed[at].name))
     fail Refusal { flaws: [circle] + totals_above_whole(listed) }
   }
 
+  turns = turns_after_holders(listed, top_down)
+  order = List<Size>.filled_by(listed.size, at => at).sorted_by(at => turns[at])
   var new_positions = List<Size>.filled(listed.size, 0)
   for position, at in order { new_positions[at] = position }
   companies = order.map(at => listed[at].renumbered(new_positions))
@@ -71,6 +73,20 @@ pub fn Group.new(listed: [Company], parent: Size) -> Group fails Refusal {
   flaws = totals_above_whole(companies)
   if not flaws.is_empty() { fail Refusal { flaws } }
   Group { companies, parent: new_positions[parent] }
+}
+
+// A company's turn is its own position, or else some steps after a holder that's listed later.
+// Pulling that holder forward instead would put it ahead of its siblings.
+fn turns_after_holders(listed: [Company], top_down: [u32]) -> List<(Int, Int)> {
+  var turns = List<(Int, Int)>.filled_by(listed.size, at => (at, 0))
+  for at in top_down {
+    for holding in listed[at].holdings {
+      (position, steps) = turns[holding.holder]
+      turns[at] = max(turns[at], (position, steps + 1))
+    }
+  }
+
+  turns
 }
 
 fn Company.renumbered(self, new_positions: [Size]) -> Company {

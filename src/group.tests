@@ -49,3 +49,25 @@ test "a circle doesn't hide a total above the whole" {
     :above_whole("A", :votes, of(101, 100), ["P"]),
   ]
 }
+
+// Each company's holder, as a company that has to come earlier, and a key that shuffles the list.
+test "companies with the same holder keep their listed order" (plans: List<(u8, u8)>) {
+  shuffled = List<Size>.filled_by(plans.size, at => at).sorted_by(at => plans[at].1)
+  listed = shuffled.map(at => {
+    holder = shuffled.find(Int(plans[at].0) % max(at, 1)) else panic("each one is in the list")
+    company("C{at}", if at == 0 { [] } else { [(holder, 100)] })
+  })
+
+  if listed.is_empty() { return }
+  ordered = Group(listed, 0).companies
+  for at, holder in listed {
+    position = ordered.find_where(each => each.name == holder.name) else panic("it's kept")
+    expect held_by(position, ordered) == held_by(at, listed)
+  }
+}
+
+fn held_by(holder: Int, companies: [Company]) -> List<Text> {
+  companies
+    .filter(each => each.holdings.any(holding => holding.holder == holder))
+    .map(each => each.name)
+}
