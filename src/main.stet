@@ -65,15 +65,27 @@ fn run(command: Command) fails Failure {
 }
 
 fn read_input(file: cli.FileOrDash, out: cli.File?) -> Text fails Failure {
-  bytes = io.reader_or_stdin(file.path()).read_all() catch e { fail Failure.cannot_start("{e}") }
-  if file.path() is some(input) and out is some(output) {
-    is_same = io.is_same_file(input, output.path()) catch e { fail Failure.cannot_start("{e}") }
-    if is_same {
-      fail Failure.cannot_start("--out would overwrite the listing")
-    }
+  (bytes, is_output) = read_bytes(file, out) catch e { fail Failure.cannot_start("{e}") }
+  if is_output {
+    fail Failure.cannot_start("--out would overwrite the listing")
   }
 
   bytes.into_text() else fail Failure.refused(["the listing isn't UTF-8 text"])
+}
+
+// Also returns whether they came from the file that `out` names, as they do in `- -o x < x`.
+fn read_bytes(file: cli.FileOrDash, out: cli.File?) -> (List<u8>, Bool) {
+  if file.path() is some(input) {
+    bytes = io.reader(input).read_all()
+    return (bytes, out is some(output) and io.is_same_file(input, output.path()))
+  }
+
+  if out is some(output) and io.open_stdin() is some(redirected) {
+    is_output = io.stat(output.path()) is some(stat) and stat.is_same_file(redirected.stat())
+    return (redirected.read_all(), is_output)
+  }
+
+  (io.read_stdin(), false)
 }
 
 fn assess(listed: listing.Listing, choices: Choices) -> Assessment fails Failure {

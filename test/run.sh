@@ -32,6 +32,18 @@ expect_text out 'Controlled, low stake  ≈33.33%'
 expect_exit 0 "$PROGRAM" chart in -o chart.svg
 expect_text chart.svg 'Stake ≈33.33%'
 
+# The output can't be the listing, by any way of naming it.
+cp in listed
+ln -s in link
+expect_exit 2 "$PROGRAM" table in -o link
+expect_text err 'would overwrite the listing'
+expect_exit 2 "$PROGRAM" table - -o in < in
+expect_text err 'would overwrite the listing'
+cmp in listed
+
+expect_exit 0 "$PROGRAM" chart - -o redirected.svg < in
+cmp chart.svg redirected.svg
+
 expect_exit 2 "$PROGRAM" table missing
 expect_text err 'no such file or folder'
 
