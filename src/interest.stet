@@ -12,12 +12,37 @@ pub type Assessment {
   pub readonly threshold: Fraction,
   pub readonly interests: List<Interest>,
 }
+  claim @interests.size == @group.companies.size
+  claim every at, interest in @interests {
+    follows_rules(interest, @group, at, @interests[..at], @threshold)
+  }
+  claim every interest in @interests { interest.stake.value().is_within_whole() }
 
 pub fn Assessment.new(take group: Group, take threshold: Fraction) -> Assessment {
+  claim result.group == old group, result.threshold == old threshold
+
   Assessment { interests: interests(group, threshold), group, threshold }
 }
 
 pub fn Assessment.standing(self, company: Size) -> Standing {
+  require company < @interests.size
+  spec is_parent = company == @group.parent
+  spec votes = exact_votes(@group.companies[company].holdings, @interests[..company])
+  spec stake = exact_stake(@group.companies[company].holdings, @interests[..company])
+  spec has_votes = not is_parent and votes.exceeds(@threshold.value())
+  spec has_stake = not is_parent and stake.exceeds(@threshold.value())
+  claim result.is_shaded() == has_votes, result.is_flagged() == (has_votes != has_stake)
+
+  // A box's colors and words go by its case, so each case is pinned down too.
+  claim (result is :parent) == is_parent
+  claim (result is :controlled) == (has_votes and has_stake)
+  claim (result is :controlled_not_owned) == (has_votes and not has_stake)
+  claim (result is :owned_not_controlled) == (has_stake and not has_votes)
+  claim (result is :outside) == (not is_parent and stake.top == 0 and votes.top == 0)
+
+  // A line is green exactly when its votes were counted.
+  claim result.has_our_votes() == @interests[company].is_controlled
+
   @interests[company].standing(company == @group.parent, @threshold)
 }
 
