@@ -1,4 +1,6 @@
 // What the parent owns of each company, and separately, whether it controls it.
+part chains
+
 import ./fraction { Fraction, Ratio }
 import ./group { Company, Group, Holding, exact_total }
 
