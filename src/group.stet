@@ -54,6 +54,7 @@ pub data Refusal { flaws: List<Flaw> }
 // Keeps the companies in the order given, except that each one waits for its holders.
 pub fn Group.new(listed: [Company], parent: Size) -> Group fails Refusal {
   require parent < listed.size
+  claim if succeeds { result.is_as_listed(listed, parent) }
 
   holders = graph.Graph.of(listed, (edges, company) => {
     for holding in company.holdings { edges.add(holding.holder) }
@@ -65,14 +66,63 @@ pub fn Group.new(listed: [Company], parent: Size) -> Group fails Refusal {
   }
 
   turns = turns_after_holders(listed, top_down)
-  order = List<Size>.filled_by(listed.size, at => at).sorted_by(at => turns[at])
-  var new_positions = List<Size>.filled(listed.size, 0)
-  for position, at in order { new_positions[at] = position }
-  companies = order.map(at => listed[at].renumbered(new_positions))
-
+  (companies, new_positions) = reordered(listed, turns)
   flaws = totals_above_whole(companies)
   if not flaws.is_empty() { fail Refusal { flaws } }
-  Group { companies, parent: new_positions[parent] }
+  group = Group { companies, parent: new_positions[parent] }
+  prove is_rearrangement(group.companies, listed, new_positions)
+  group
+}
+
+// Whether the group has just the listed companies, holdings and parent, in whatever order.
+pub spec fn Group.is_as_listed(self, listed: [Company], parent: Int) -> Bool {
+  any new_positions: List<Size> {
+    is_rearrangement(@companies, listed, new_positions) and new_positions.get(parent) == @parent
+  }
+}
+
+// Whether each listed company has a position of its own in `companies`, which has no others.
+spec fn is_rearrangement(companies: [Company], listed: [Company], new_positions: [Size]) -> Bool {
+  companies.size == listed.size
+    and new_positions.size == listed.size
+    and new_positions.all_distinct(position => position)
+    and every at, company in listed {
+      companies.get(new_positions[at]) is some(moved)
+        and is_same_company(moved, company, new_positions)
+    }
+}
+
+spec fn is_same_company(moved: Company, listed: Company, new_positions: [Size]) -> Bool {
+  moved.name == listed.name
+    and moved.note == listed.note
+    and moved.is_hotel == listed.is_hotel
+    and listed.holdings.all(holding => holding.holder < new_positions.size)
+    and is_permutation(moved.holdings, listed.holdings.map(holding => Holding {
+      ..holding,
+      holder: new_positions.get(holding.holder) else 0,
+    }))
+}
+
+// Returns the companies in the order of their turns, and where each listed one has gone.
+fn reordered(listed: [Company], turns: [(Int, Int)]) -> (List<Company>, List<Size>) {
+  claim is_rearrangement(result.0, listed, result.1)
+
+  order = List<Size>.filled_by(listed.size, at => at).sorted_by(at => turns[at])
+  prove order.all_distinct(at => at)
+  prove every at in 0..listed.size { order.has(at) }
+  var new_positions = List<Size>.filled(listed.size, 0)
+  for position, at in order {
+    invariant every earlier in 0..position { new_positions[order[earlier]] == earlier }
+
+    new_positions[at] = position
+  }
+
+  prove every at in 0..listed.size {
+    new_positions[at] < order.size and order[new_positions[at]] == at
+  }
+
+  companies = order.map(at => listed[at].renumbered(new_positions))
+  (companies, new_positions)
 }
 
 // A company's turn is its own position, or else some steps after a holder that's listed later.
@@ -90,6 +140,8 @@ fn turns_after_holders(listed: [Company], top_down: [u32]) -> List<(Int, Int)> {
 }
 
 fn Company.renumbered(self, new_positions: [Size]) -> Company {
+  claim is_same_company(result, self, new_positions)
+
   holdings = @holdings.map(holding => Holding { ..holding, holder: new_positions[holding.holder] })
   Company { ..self, holdings: holdings.sorted_by(holding => holding.holder) }
 }
