@@ -128,3 +128,7 @@ pub proof fn product_distributes(a: Ratio, b: Ratio, factor: Ratio) {
   require a.bottom > 0, b.bottom > 0, factor.bottom > 0
   claim a.plus(b).times(factor).equals(a.times(factor).plus(b.times(factor)))
 }
+
+pub proof fn last_terms_swap(a: Ratio, b: Ratio, c: Ratio) {
+  claim a.plus(b).plus(c) == a.plus(c).plus(b)
+}

@@ -1,4 +1,6 @@
 // A group's companies and holdings, checked so that nothing is circular or more than the whole.
+part totals
+
 import graph
 import ./fraction { Fraction, Ratio }
 
@@ -55,6 +57,15 @@ pub data Refusal { flaws: List<Flaw> }
 pub fn Group.new(listed: [Company], parent: Size) -> Group fails Refusal {
   require parent < listed.size
   claim if succeeds { result.is_as_listed(listed, parent) }
+  claim if succeeds {
+    every company in listed { company.is_within_whole() }
+  }
+
+  claim if fails Refusal { flaws } {
+    not flaws.is_empty()
+      and names_each_excess(flaws, listed)
+      and flaws.all(flaw => flaw.is_fair_to(listed))
+  }
 
   holders = graph.Graph.of(listed, (edges, company) => {
     for holding in company.holdings { edges.add(holding.holder) }
@@ -67,6 +78,7 @@ pub fn Group.new(listed: [Company], parent: Size) -> Group fails Refusal {
 
   turns = turns_after_holders(listed, top_down)
   (companies, new_positions) = reordered(listed, turns)
+  proof totals_ignore_rearranging(companies, listed, new_positions)
   flaws = totals_above_whole(companies)
   if not flaws.is_empty() { fail Refusal { flaws } }
   group = Group { companies, parent: new_positions[parent] }
@@ -101,6 +113,31 @@ spec fn is_same_company(moved: Company, listed: Company, new_positions: [Size]) 
       ..holding,
       holder: new_positions.get(holding.holder) else 0,
     }))
+}
+
+spec fn names_each_excess(flaws: [Flaw], companies: [Company]) -> Bool {
+  every company in companies {
+    every right: Right {
+      exact_total(company.holdings, right).is_within_whole()
+        or flaws.any(flaw => flaw.is_total_of(company, right))
+    }
+  }
+}
+
+// Whether a total that's objected to is a company's, and above the whole. It lets any circle pass,
+// since the library's search for one has no claim.
+spec fn Flaw.is_fair_to(self, companies: [Company]) -> Bool {
+  :above_whole(_, right, _, _) = self else return true
+  any company in companies {
+    @is_total_of(company, right) and not exact_total(company.holdings, right).is_within_whole()
+  }
+}
+
+spec fn Flaw.is_total_of(self, company: Company, right: Right) -> Bool {
+  self is :above_whole(name, its_right, total, _)
+    and name == company.name
+    and its_right == right
+    and total.value().equals(exact_total(company.holdings, right))
 }
 
 // Returns the companies in the order of their turns, and where each listed one has gone.
@@ -148,6 +185,7 @@ fn Company.renumbered(self, new_positions: [Size]) -> Company {
 
 fn totals_above_whole(companies: [Company]) -> List<Flaw> {
   claim result.is_empty() == every company in companies { company.is_within_whole() }
+  claim names_each_excess(result, companies), result.all(flaw => flaw.is_fair_to(companies))
 
   var flaws = List<Flaw>()
   for company in companies {
@@ -160,6 +198,7 @@ fn totals_above_whole(companies: [Company]) -> List<Flaw> {
 
 fn Company.excess(self, right: Right, companies: [Company]) -> Flaw? {
   claim (result is none) == exact_total(@holdings, right).is_within_whole()
+  claim if result is some(flaw) { flaw.is_total_of(self, right) }
 
   var total = fraction.zero()
   for at, holding in @holdings {

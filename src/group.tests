@@ -71,3 +71,38 @@ fn held_by(holder: Int, companies: [Company]) -> List<Text> {
     .filter(each => each.holdings.any(holding => holding.holder == holder))
     .map(each => each.name)
 }
+
+type OneOfFive = u8 where it < 5
+type Percentage = u8 where it <= 101
+
+// Any of five companies may hold any other, or itself.
+test "only a circle or an excess is refused, and the circle that's named is real" (
+  plans: [(OneOfFive, OneOfFive, Percentage); 5],
+) {
+  listed = List.filled_by(5, at => {
+    company(
+      "{at}",
+      plans.filter(plan => plan.1 == at).map(((holder, _, part)) => (Size(holder), u64(part))),
+    )
+  })
+
+  // Only a circle can make a chain of five holdings.
+  var chain_ends: List<u8> = [0, 1, 2, 3, 4]
+  for _ in 0..5 {
+    chain_ends = plans.filter(plan => chain_ends.has(plan.0)).map(plan => plan.1)
+  }
+
+  has_circle = not chain_ends.is_empty()
+  has_excess =
+    [0, 1, 2, 3, 4].any(at => plans.filter(plan => plan.1 == at).sum(plan => Int(plan.2)) > 100)
+
+  found = flaws(listed)
+  expect found.is_empty() == not (has_circle or has_excess)
+  expect found.count(flaw => flaw is :circle(_)) == if has_circle { 1 } else { 0 }
+  if found.first() is some(:circle(names)) {
+    expect not names.is_empty() and Set.of(names).size == names.size
+    for at, name in names {
+      expect plans.any(plan => "{plan.0}" == name and "{plan.1}" == names[(at + 1) % names.size])
+    }
+  }
+}
