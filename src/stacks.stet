@@ -7,8 +7,30 @@ pub data Card { members: List<Size>, holdings: List<Holding> }
 
 // As in the group, a card's holders come before it.
 pub fn fold(group: Group) -> List<Card> {
+  // Every company is on the chart once, and nothing else is.
+  claim every at in 0..group.companies.size { times_drawn(result, at) == 1 }
+  claim every card in result { card.members.all(member => member < group.companies.size) }
+
+  // A stack hides no difference, and a box has the holdings of each company that it stands for.
+  claim every card in result { card.has_only_twins(group) }
+  claim every at, card in result { card.has_holdings(group, result[..at]) }
+
+  firsts = first_twins(group)
   var cards = List<Card>(), card_of = List<Size>()
-  for at, first in first_twins(group) {
+  for at, first in firsts {
+    invariant card_of.size == at
+    invariant every other in 0..group.companies.size {
+      times_drawn(cards, other) == if other < at { 1 } else { 0 }
+    }
+
+    invariant every card in cards { card.members.all(member => member < at) }
+    invariant every card in cards { card.has_only_twins(group) }
+    invariant every earlier, position in card_of {
+      position < cards.size and cards[position].members[0] == firsts[earlier]
+    }
+
+    invariant every position, card in cards { card.has_holdings(group, cards[..position]) }
+
     if first == at {
       card_of.push(cards.size)
       holdings = group.companies[at].holdings.map(holding => Holding {
@@ -26,18 +48,42 @@ pub fn fold(group: Group) -> List<Card> {
   cards
 }
 
+pub spec fn times_drawn(cards: [Card], company: Int) -> Int {
+  cards.sum(card => card.members.count(member => member == company))
+}
+
+pub spec fn Card.has_only_twins(self, group: Group) -> Bool {
+  first = @members.first() else return false
+  every member in @members { member == first or may_share_box(group, first, member) }
+}
+
+// Whether each holding has its shares and votes, and comes from the card of its holder.
+spec fn Card.has_holdings(self, group: Group, above: [Card]) -> Bool {
+  first = @members.first() else return false
+  company = group.companies.get(first) else return false
+  @holdings.size == company.holdings.size and every at, drawn in @holdings {
+    listed = company.holdings[at]
+    drawn.shares == listed.shares
+      and drawn.votes == listed.votes
+      and drawn.holder < above.size
+      and above[drawn.holder].members.first() == listed.holder
+  }
+}
+
 // For each company, returns the first one of its stack, which is itself if it stands alone.
 fn first_twins(group: Group) -> List<Size> {
   claim result.size == group.companies.size
   claim every at, first in result {
-    first == at or (first < at and may_share_box(group, first, at))
+    first == at or (first < at and result[first] == first and may_share_box(group, first, at))
   }
 
   holders = holders_in(group)
   var firsts = List<Size>(), first_like = Map<(Text, List<Holding>), Size>()
   for at, company in group.companies {
+    invariant firsts.size == at
     invariant every key, first in first_like {
       first < at
+        and firsts[first] == first
         and is_lone_hotel(group, first)
         and key == (group.companies[first].note, group.companies[first].holdings)
     }
