@@ -164,6 +164,16 @@ proof fn stake_is_within_shares(holdings: [Holding], above: [Interest]) {
   }
 }
 
+pub proof fn only_holders_matter(holdings: [Holding], all: [Interest], count: Int) {
+  require 0 <= count <= all.size, every holding in holdings { holding.holder < count }
+  claim exact_stake(holdings, all[..count]) == exact_stake(holdings, all)
+  claim exact_votes(holdings, all[..count]) == exact_votes(holdings, all)
+
+  if not holdings.is_empty() {
+    only_holders_matter(holdings[..holdings.size - 1], all, count)
+  }
+}
+
 // How the parent stands toward a company, with ownership and control side by side.
 pub type Standing =
   | parent

@@ -1,5 +1,6 @@
 // Folds identical single-hotel subsidiaries into stacks, to get the boxes that the chart draws.
 import ./group { Group, Holding }
+import ./interest { Assessment }
 
 // One box of the chart. `members` are positions in the group, and a stack has more than one.
 // In `holdings`, a holder is a position among the cards.
@@ -14,6 +15,11 @@ pub fn fold(group: Group) -> List<Card> {
   // A stack hides no difference, and a box has the holdings of each company that it stands for.
   claim every card in result { card.has_only_twins(group) }
   claim every at, card in result { card.has_holdings(group, result[..at]) }
+
+  // Identical subsidiaries never get boxes of their own.
+  claim every at, card in result {
+    every other in result[..at] { not are_twins(group, other.members[0], card.members[0]) }
+  }
 
   firsts = first_twins(group)
   var cards = List<Card>(), card_of = List<Size>()
@@ -30,6 +36,10 @@ pub fn fold(group: Group) -> List<Card> {
     }
 
     invariant every position, card in cards { card.has_holdings(group, cards[..position]) }
+    invariant every card in cards { firsts[card.members[0]] == card.members[0] }
+    invariant every position, card in cards {
+      every other in cards[..position] { other.members[0] < card.members[0] }
+    }
 
     if first == at {
       card_of.push(cards.size)
@@ -77,6 +87,12 @@ fn first_twins(group: Group) -> List<Size> {
     first == at or (first < at and result[first] == first and may_share_box(group, first, at))
   }
 
+  claim every at, first in result {
+    every earlier in 0..at {
+      if are_twins(group, earlier, at) { first != at }
+    }
+  }
+
   holders = holders_in(group)
   var firsts = List<Size>(), first_like = Map<(Text, List<Holding>), Size>()
   for at, company in group.companies {
@@ -86,6 +102,12 @@ fn first_twins(group: Group) -> List<Size> {
         and firsts[first] == first
         and is_lone_hotel(group, first)
         and key == (group.companies[first].note, group.companies[first].holdings)
+    }
+
+    invariant every earlier in 0..at {
+      if are_twins(group, earlier, earlier) {
+        first_like.has((group.companies[earlier].note, group.companies[earlier].holdings))
+      }
     }
 
     is_subsidiary = at != group.parent and not company.holdings.is_empty()
@@ -104,12 +126,21 @@ fn holders_in(group: Group) -> Set<Size> {
     every holding in company.holdings { result.has(holding.holder) }
   }
 
+  claim every holder in result {
+    any company in group.companies { company.holdings.any(holding => holding.holder == holder) }
+  }
+
   var holders = Set<Size>()
   for company in group.companies {
     for holding in company.holdings { holders.add(holding.holder) }
   }
 
   holders
+}
+
+// Whether the two are identical single-hotel subsidiaries.
+spec fn are_twins(group: Group, first: Int, second: Int) -> Bool {
+  may_share_box(group, first, second) and not group.companies[first].holdings.is_empty()
 }
 
 // Whether one box can stand for both companies, and hide nothing but a name.
@@ -125,4 +156,21 @@ spec fn is_lone_hotel(group: Group, at: Int) -> Bool {
   company.is_hotel and at != group.parent and every other in group.companies {
     every holding in other.holdings { holding.holder != at }
   }
+}
+
+// A stack shows the figures and the shading of its first company, which are right for the rest.
+pub proof fn stack_hides_no_figure(assessment: Assessment, card: Card, member: Size) {
+  require card.has_only_twins(assessment.group), card.members.has(member)
+  require member < assessment.interests.size
+
+  spec shown = assessment.interests[card.members[0]]
+  spec hidden = assessment.interests[member]
+  claim shown.stake.value().equals(hidden.stake.value())
+  claim shown.votes.value().equals(hidden.votes.value())
+  claim assessment.standing(card.members[0]) == assessment.standing(member)
+
+  first = card.members[0]
+  holdings = assessment.group.companies[first].holdings
+  interest.only_holders_matter(holdings, assessment.interests, first)
+  interest.only_holders_matter(holdings, assessment.interests, member)
 }
