@@ -28,6 +28,10 @@ Choices is cli.Cli {
 
 type Failure = refused(reasons: List<Text>) | cannot_start(Text) | output_lost(Text)
 
+// A listing that's refused leaves the output as it was.
+claim before io.save_or_print(_, _) { assess returned _ }
+claim never uses files except [files.read, io.save_or_print]
+
 fn main() -> u8 {
   options = cli.read<Options>("ownership") catch e { return cli.report(e) }
   run(options.command) catch failure {
@@ -47,6 +51,15 @@ fn complain(exit_code: u8, reasons: [Text]) -> u8 {
 }
 
 fn run(command: Command) fails Failure {
+  // What's drawn or listed is the assessment of the listing that was read.
+  claim before listing.parse(text) {
+    any read_input(_, _) returned input { input == text }
+  }
+
+  claim before assess(listed, _) { listing.parse returned listed }
+  claim before chart.svg(assessment, _) { assess returned assessment }
+  claim before report.table_text(assessment) { assess returned assessment }
+
   :chart(file, choices) | :table(file, choices) = command
   text = read_input(file, choices.out)
   listed = listing.parse(text) catch mistakes {
@@ -89,6 +102,20 @@ fn read_bytes(file: cli.FileOrDash, out: cli.File?) -> (List<u8>, Bool) {
 }
 
 fn assess(listed: listing.Listing, choices: Choices) -> Assessment fails Failure {
+  // It's the listed group, with the listed parent and threshold unless an option replaces them.
+  spec chosen_parent = if choices.parent is some(name) { listed.find(name) } else { listed.parent }
+  claim if succeeds {
+    chosen_parent is some(at) and result.group.is_as_listed(listed.companies, at)
+  }
+
+  claim if succeeds {
+    if choices.threshold is some(written) {
+      result.threshold == listing.parse_threshold(written)
+    } else {
+      result.threshold == listed.threshold
+    }
+  }
+
   parent = if choices.parent is some(name) {
     listed.find(name) else fail Failure.cannot_start("--parent: \"{name}\" isn't listed")
   } else {
