@@ -1,4 +1,6 @@
+import random
 import ./fraction { of }
+import ./samples { GroupPlan }
 
 fn mistakes(text: Str) -> List<Text> {
   _ = parse(text) catch found {
@@ -82,4 +84,33 @@ test "every mistake is reported, in the order of the lines" {
     `14: expected one of title: parent: threshold: company: hotel: holding:`,
     `15: there's a control character in this line`,
   ]
+}
+
+// The proofs start from the Listing, so this is what ties them to the text.
+test "any group that's written out reads back, wherever its holdings are" (
+  plan: GroupPlan,
+  seed: u8,
+) {
+  group = plan.build()
+  var lines: List<Text> = ["parent: {group.companies[group.parent].name}"], rng = random.new(seed)
+  for company in group.companies {
+    note = if company.note.is_empty() { "" } else { " | {company.note}" }
+    lines.push("{if company.is_hotel { "hotel" } else { "company" }}: {company.name}{note}")
+  }
+
+  for company in group.companies {
+    for holding in company.holdings {
+      holder = group.companies[holding.holder].name.lower_ascii()
+      (shares, votes) = (percent.exact_text(holding.shares), percent.exact_text(holding.votes))
+      portions = if shares == votes and rng.below(2) == 0 { shares } else { "{shares} | {votes}" }
+      lines.insert(rng.below(lines.size + 1), "holding: {holder} | {company.name} | {portions}")
+    }
+  }
+
+  listing = parse(lines.join("\n"))
+  expect listing.parent == group.parent
+  expect listing.companies.map(company => Company {
+    ..company,
+    holdings: company.holdings.sorted_by(holding => holding.holder),
+  }) == group.companies
 }

@@ -49,3 +49,15 @@ test "a percentage without a mark reads back as the same value" (top: u16) {
   is_exact = value.times(of(10_000, 1)).denominator == Nat.from_u64(1)
   expect parse(shown) == if is_exact { some(value) } else { none }
 }
+
+test "a marked percentage has the nearest two decimals" (top: u16) {
+  bottom = each(7, 32, 999, 65_521, 3_000_000_019)
+  (below, left_over) = (Int(top) * 10_000 / bottom, Int(top) * 10_000 % bottom)
+  nearest = if 2 * left_over >= bottom { below + 1 } else { below }
+  if left_over == 0 { return }
+  expect text(of(top, u64(bottom))) == match nearest {
+    0 => "<0.01%"
+    10_000 => if top < bottom { ">99.99%" } else { ">100%" }
+    else => "≈{nearest / 100}.{(nearest % 100).zero_pad(2)}%"
+  }
+}
