@@ -292,6 +292,70 @@ test "any chart is readable" (plan: GroupPlan, twelfths: Twelfths) {
   expect_readable(read_svg(svg(Assessment(plan.build(), fraction.of(twelfths, 12)), none)))
 }
 
+// A box's <title> only shows under a pointer, so this goes by the words that are printed.
+fn expect_each_company_named(assessment: Assessment, seen: Picture) {
+  legend = seen.legend.lines.join(" ") + " Stack "
+  var stack_count = 0
+  for box in seen.boxes {
+    first = assessment.group.companies.first_where(company => company.name == box.names[0])
+      else panic("a box names a listed company")
+    words = box.words.replace(" | ", " ")
+    if box.names.size == 1 {
+      expect words.starts_with("{first.name} {first.note}")
+      continue
+    }
+
+    stack_count += 1
+    count = "{box.names.size} hotel companies"
+    note = if first.note.is_empty() { "" } else { "{first.note} · " }
+    expect words.starts_with("{count} {note}Stack {stack_count} ")
+    expect legend.contains(
+      "Stack {stack_count}: {count}, each held as shown {box.names.join("; ")} Stack "
+    )
+  }
+
+  expect seen.boxes.flat_map(box => box.names).sorted()
+    == assessment.group.companies.map(company => company.name).sorted()
+}
+
+test "long names are printed in full, and so is a long stack's list" {
+  long = "Grand Hôtel des Thermes et du Casino de Saint Jean de Luz Exploitation SAS"
+  hotels = List.filled_by(30, at => "hotel: Inn {at} | Wales\nholding: {long} | Inn {at} | 100%")
+  listed = listing.parse("company: {long} | {long}\n{hotels.join("\n")}")
+  assessment = Assessment(Group(listed.companies, 0), fraction.of(1, 2))
+  seen = read_svg(svg(assessment, none))
+  expect seen.boxes.size == 2
+  expect_each_company_named(assessment, seen)
+}
+
+test "each banner, and each entry of the legend, says which way control differs" {
+  group = samples.group_of(6, [(0, 1, 70, 70), (0, 2, 60, 70), (0, 3, 70, 60), (0, 4, 60, 60)])
+  seen = read_svg(svg(Assessment(group, fraction.of(2, 3)), none))
+  expect seen.boxes[1..].map(box => box.words) == [
+    "C1 | Stake 70% | Votes 70%",
+    "C2 | Stake 60% | Votes 70% | Controlled, low stake",
+    "C3 | Stake 70% | Votes 60% | High stake, no control",
+    "C4 | Stake 60% | Votes 60%",
+    "C5 | Outside the group",
+  ]
+
+  expect seen.legend.swatches == seen.boxes[1..].map(box => box.fill)
+  expect seen.legend.lines.join(" ")
+    .replace("&#39;", "'")
+    .starts_with(
+      "Controlled The votes and the stake are both above 2/3. "
+        + "Controlled, low stake The votes are above 2/3, but the stake isn't. "
+        + "High stake, no control The stake is above 2/3, but the votes aren't. "
+        + "Not controlled Neither the votes nor the stake is above 2/3. "
+        + "Outside the group The group has no stake in it, and no votes. "
+    )
+}
+
+test "a label has two figures even if only rounding makes them look the same" {
+  source = chart_of("company: Top\ncompany: Sub\nholding: Top | Sub | 49.999% | 50.001%")
+  expect traced(read_svg(source)) == [("Top", "Sub", "≈50.00% shares | ≈50.00% votes", true)]
+}
+
 test "a crowded chart shows all of that too" {
   assessment = Assessment(samples.crowded_plan(each(0..8)).build(), fraction.of(1, 2))
   seen = read_svg(svg(assessment, none))
@@ -302,6 +366,7 @@ test "a crowded chart shows all of that too" {
   expect_lines_match_holdings(assessment, seen)
   expect_only_control_shaded(assessment, seen)
   expect_readable(seen)
+  expect_each_company_named(assessment, seen)
 }
 
 test "subsidiaries keep their listed order, even if a hotel is listed before its holder" {

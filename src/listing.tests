@@ -86,6 +86,10 @@ test "every mistake is reported, in the order of the lines" {
   ]
 }
 
+expect parse_threshold("0%") == of(0, 1)
+expect parse_threshold("100%") == of(1, 1)
+expect parse_threshold("100.001%") fails :bad_threshold(_)
+
 // The proofs start from the Listing, so this is what ties them to the text.
 test "any group that's written out reads back, wherever its holdings are" (
   plan: GroupPlan,

@@ -28,13 +28,17 @@ pub data Picture {
   links: List<Link>,
   wash_areas: List<Rect>,
   wash_bands: List<Stroke>,
+  legend: Legend,
 }
+
+// `swatches` has the fill of each miniature box.
+pub data Legend { lines: List<Text>, swatches: List<Text> }
 
 pub fn read_svg(source: Str) -> Picture {
   // Later parts are painted over earlier ones, so these have to come in this order.
   (wash, after_wash) = group_at(source, `<g class="wash">`)
   (lines, after_lines) = group_at(after_wash, `<g class="lines">`)
-  fronts = after_lines.cut_text("<g transform").0
+  (fronts, some(key)) = after_lines.cut_text("<g transform") else panic("there's a legend")
 
   panels = contents(fronts, "g").map(inner => read_panel(inner))
   boxes = panels.filter(panel => not panel.names.is_empty())
@@ -48,6 +52,10 @@ pub fn read_svg(source: Str) -> Picture {
     links,
     wash_areas: tags(wash, "rect").map(tag => read_rect(tag)),
     wash_bands: tags(wash, "path").map(tag => read_stroke(tag)),
+    legend: Legend {
+      lines: contents(key, "text"),
+      swatches: sheets_in(key).map(tag => attribute(tag, "fill")),
+    },
   }
 }
 
@@ -81,11 +89,23 @@ fn follow(stroke: Stroke, boxes: [Panel], labels: [Panel]) -> Link {
   Link { holder, held, stroke, label: on_line[0] }
 }
 
+// A banner is a rectangle too, but a lower one.
+fn sheets_in(source: Str) -> List<Text> {
+  rects = tags(source, "rect")
+  rects.filter(tag => number(tag, "height") == number(rects[0], "height"))
+}
+
 fn read_panel(inner: Str) -> Panel {
-  // A banner is a rectangle too, but a lower one.
-  rects = tags(inner, "rect")
-  sheets = rects.filter(tag => number(tag, "height") == number(rects[0], "height"))
+  sheets = sheets_in(inner)
   front = sheets[sheets.size - 1]
+
+  // Only a banner's words, which come last, are on anything but the front sheet.
+  has_banner = tags(inner, "rect").size > sheets.size
+  texts = tags(inner, "text")
+  for text in texts[..texts.size - if has_banner { 1 } else { 0 }] {
+    expect attribute(text, "fill") != attribute(front, "fill")
+  }
+
   Panel {
     names: contents(inner, "title").flat_map(title => title.lines().map(name => copy name)),
     words: contents(inner, "text").join(" | "),
@@ -151,6 +171,7 @@ fn read_stroke(tag: Str) -> Stroke {
   corners.push(points[points.size - 1])
   expect length(points) == length(corners)
   expect attribute(tag, "fill") == "none"
+  expect attribute(tag, "stroke") != faces.white and number(tag, "stroke-width") > 0
   Stroke { corners, color: attribute(tag, "stroke"), width: number(tag, "stroke-width") }
 }
 
