@@ -16,14 +16,7 @@ pub proof fn stake_is_sum_over_chains(assessment: Assessment, at: Size) {
     stake_is_sum_over_chains(assessment, earlier)
   }
 
-  if at != group.parent {
-    holdings_add_their_chains(group, holdings, above)
-    fraction.equals_is_transitive(
-      assessment.interests[at].stake.value(),
-      exact_stake(holdings, above),
-      sum_of(chains_ending_in(group, holdings, at)),
-    )
-  }
+  if at != group.parent { holdings_add_their_chains(group, holdings, above) }
 }
 
 // Has an item for each chain of holdings from the parent to a company: its shares, multiplied.
@@ -72,11 +65,6 @@ proof fn holdings_add_their_chains(group: Group, holdings: [Holding], above: [In
     sum_scales(to_holder, shares)
     sum_splits(before, longer)
     fraction.product_keeps_value(stake, sum_of(to_holder), shares)
-    fraction.equals_is_transitive(
-      stake.times(shares),
-      sum_of(to_holder).times(shares),
-      sum_of(longer),
-    )
     fraction.sum_keeps_value(
       exact_stake(others, above),
       sum_of(before),
@@ -92,8 +80,6 @@ proof fn sum_splits(first: [Ratio], second: [Ratio]) {
   if second.last() is some(last) {
     others = second[..second.size - 1]
     sum_splits(first, others)
-    prove (first + second)[..first.size + second.size - 1] == first + others
-    fraction.sum_regroups(sum_of(first), sum_of(others), last)
   }
 }
 
@@ -107,19 +93,12 @@ proof fn sum_scales(products: [Ratio], factor: Ratio) {
     others = products[..products.size - 1]
     scaled = sum_of(others.map(product => product.times(factor)))
     sum_scales(others, factor)
-    prove products.map(product => product.times(factor))[..products.size - 1]
-      == others.map(product => product.times(factor))
     fraction.product_distributes(sum_of(others), last, factor)
     fraction.sum_keeps_value(
       sum_of(others).times(factor),
       scaled,
       last.times(factor),
       last.times(factor),
-    )
-    fraction.equals_is_transitive(
-      sum_of(products).times(factor),
-      sum_of(others).times(factor).plus(last.times(factor)),
-      scaled.plus(last.times(factor)),
     )
   }
 }

@@ -105,11 +105,6 @@ pub proof fn stays_within_whole(value: Ratio, same: Ratio, limit: Ratio) {
   claim value.is_within_whole()
 }
 
-pub proof fn equals_is_transitive(a: Ratio, b: Ratio, c: Ratio) {
-  require a.equals(b), b.equals(c)
-  claim a.equals(c)
-}
-
 pub proof fn sum_keeps_value(a: Ratio, b: Ratio, c: Ratio, d: Ratio) {
   require a.equals(b), c.equals(d)
   claim a.plus(c).equals(b.plus(d))
@@ -118,10 +113,6 @@ pub proof fn sum_keeps_value(a: Ratio, b: Ratio, c: Ratio, d: Ratio) {
 pub proof fn product_keeps_value(a: Ratio, b: Ratio, factor: Ratio) {
   require a.equals(b), factor.bottom > 0
   claim a.times(factor).equals(b.times(factor))
-}
-
-pub proof fn sum_regroups(a: Ratio, b: Ratio, c: Ratio) {
-  claim a.plus(b).plus(c) == a.plus(b.plus(c))
 }
 
 pub proof fn product_distributes(a: Ratio, b: Ratio, factor: Ratio) {

@@ -81,9 +81,7 @@ pub fn Group.new(listed: [Company], parent: Size) -> Group fails Refusal {
   proof totals_ignore_rearranging(companies, listed, new_positions)
   flaws = totals_above_whole(companies)
   if not flaws.is_empty() { fail Refusal { flaws } }
-  group = Group { companies, parent: new_positions[parent] }
-  prove is_rearrangement(group.companies, listed, new_positions)
-  group
+  Group { companies, parent: new_positions[parent] }
 }
 
 // Whether the group has just the listed companies, holdings and parent, in whatever order.
@@ -145,8 +143,6 @@ fn reordered(listed: [Company], turns: [(Int, Int)]) -> (List<Company>, List<Siz
   claim is_rearrangement(result.0, listed, result.1)
 
   order = List<Size>.filled_by(listed.size, at => at).sorted_by(at => turns[at])
-  prove order.all_distinct(at => at)
-  prove every at in 0..listed.size { order.has(at) }
   var new_positions = List<Size>.filled(listed.size, 0)
   for position, at in order {
     invariant every earlier in 0..position { new_positions[order[earlier]] == earlier }

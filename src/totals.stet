@@ -34,8 +34,10 @@ proof fn moving_keeps_totals(moved: Company, listed: Company, new_positions: [Si
   })
 
   total_ignores_order(moved.holdings, renumbered, :shares)
-  total_ignores_order(moved.holdings, renumbered, :votes)
   total_ignores_holders(renumbered, listed.holdings, :shares)
+
+  // The same goes for the votes.
+  total_ignores_order(moved.holdings, renumbered, :votes)
   total_ignores_holders(renumbered, listed.holdings, :votes)
 }
 
@@ -54,8 +56,6 @@ proof fn total_ignores_order(a: [Holding], b: [Holding], right: Right) {
   claim exact_total(a, right) == exact_total(b, right)
   decreases a.size
 
-  permutation_size(a, b)
-  permutation_has_same_items(a, b)
   if a.last() is some(last) and b.find_where(each => identical(each, last)) is some(at) {
     total_ignores_order(a[..a.size - 1], b.without(at), right)
     any_holding_can_come_last(b, at, right)
@@ -71,13 +71,10 @@ proof fn any_holding_can_come_last(holdings: [Holding], at: Int, right: Right) {
   others = holdings[..holdings.size - 1]
   if at < others.size {
     any_holding_can_come_last(others, at, right)
-    prove identical(holdings.without(at)[..others.size - 1], others.without(at))
     fraction.last_terms_swap(
       exact_total(others.without(at), right),
       holdings[at].part(right).value(),
       last.part(right).value(),
     )
-  } else {
-    prove identical(holdings.without(at), others)
   }
 }
