@@ -31,7 +31,8 @@
 - A second holding between the same two companies is refused, so classes of shares have to be
   combined on one line. So is a portion with no `%` or `/`, and a threshold above 100%.
 - A refusal lists every mistaken line. If there are none, it lists every total above the whole, and
-  the first circle that's found. The output file is left as it was, and can't be the listing itself.
+  the first circle that's found. The output file is left as it was, and can't be the listing itself,
+  even when that's redirected to standard input.
 - Percentages have at most two decimals, and a tie rounds up. A rounded one is marked with ≈, and one
   that would round to nothing or to the whole reads <0.01% or >99.99%.
 - Two identical hotels are enough for a stack, even if they're jointly owned. A hotel that nobody
@@ -39,3 +40,4 @@
 - "Between its owners" means that a box's center is between those of its leftmost and rightmost owner.
 - The same listing always gives the same chart. Companies keep their listed order, except where
   joint ownership moves them.
+- The table has the companies in their listed order, except that each one waits for its holders.
