@@ -64,7 +64,7 @@ pub spec fn times_drawn(cards: [Card], company: Int) -> Int {
 
 pub spec fn Card.has_only_twins(self, group: Group) -> Bool {
   first = @members.first() else return false
-  every member in @members { member == first or may_share_box(group, first, member) }
+  every member in @members { member == first or are_twins(group, first, member) }
 }
 
 // Whether each holding has its shares and votes, and comes from the card of its holder.
@@ -84,7 +84,7 @@ spec fn Card.has_holdings(self, group: Group, above: [Card]) -> Bool {
 fn first_twins(group: Group) -> List<Size> {
   claim result.size == group.companies.size
   claim every at, first in result {
-    first == at or (first < at and result[first] == first and may_share_box(group, first, at))
+    first == at or (first < at and result[first] == first and are_twins(group, first, at))
   }
 
   claim every at, first in result {
@@ -138,15 +138,11 @@ fn holders_in(group: Group) -> Set<Size> {
   holders
 }
 
-// Whether the two are identical single-hotel subsidiaries.
+// Whether both are single-hotel subsidiaries, and differ in nothing but their names.
 spec fn are_twins(group: Group, first: Int, second: Int) -> Bool {
-  may_share_box(group, first, second) and not group.companies[first].holdings.is_empty()
-}
-
-// Whether one box can stand for both companies, and hide nothing but a name.
-spec fn may_share_box(group: Group, first: Int, second: Int) -> Bool {
   is_lone_hotel(group, first)
     and is_lone_hotel(group, second)
+    and not group.companies[first].holdings.is_empty()
     and group.companies[first].note == group.companies[second].note
     and group.companies[first].holdings == group.companies[second].holdings
 }
