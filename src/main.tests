@@ -106,3 +106,11 @@ test "a wrong command line exits with 2, and lost output with 3" with scenarios 
     expect run_command("table in -o nowhere/out").exit_code == 3
   })
 }
+
+test "a listing that's piped in isn't overwritten" with scenarios {
+  with_tool(() => {
+    expect run_command("table - -o in", input: chain)
+      == refusal(2, ["--out would overwrite the listing"])
+    expect read_file("in") == chain
+  })
+}
