@@ -32,17 +32,31 @@ expect_text out 'Controlled, low stake  ≈33.33%'
 expect_exit 0 "$PROGRAM" chart in -o chart.svg
 expect_text chart.svg 'Stake ≈33.33%'
 
-# The output can't be the listing, by any way of naming it.
+# However the listing comes in and the output is named, the listing is kept and any other file is
+# replaced.
 cp in listed
 ln -s in link
-expect_exit 2 "$PROGRAM" table in -o link
-expect_text err 'would overwrite the listing'
-expect_exit 2 "$PROGRAM" table - -o in < in
-expect_text err 'would overwrite the listing'
-cmp in listed
+ln in twin
+for reading in \
+  '"$PROGRAM" chart in' \
+  '"$PROGRAM" chart link' \
+  '"$PROGRAM" chart - < in' \
+  '"$PROGRAM" chart - <> in' \
+  '"$PROGRAM" chart /dev/stdin < in' \
+  'cat in | "$PROGRAM" chart -' \
+  'cat in | "$PROGRAM" chart /dev/stdin'
+do
+  for output in in ./in link twin; do
+    expect_exit 2 sh -c "$reading -o $output"
+    expect_text err 'would overwrite the listing'
+    cmp in listed
+    cmp twin listed
+  done
 
-expect_exit 0 "$PROGRAM" chart - -o redirected.svg < in
-cmp chart.svg redirected.svg
+  tr T X < in > other
+  expect_exit 0 sh -c "$reading -o other"
+  cmp other chart.svg
+done
 
 expect_exit 2 "$PROGRAM" table missing
 expect_text err 'no such file or folder'
