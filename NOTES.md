@@ -31,8 +31,9 @@
 - A second holding between the same two companies is refused, so classes of shares have to be
   combined on one line. So is a portion with no `%` or `/`, and a threshold above 100%.
 - A refusal lists every mistaken line. If there are none, it lists every total above the whole, and
-  the first circle that's found. The output file is left as it was, and can't be the listing itself,
-  even when that's redirected to standard input.
+  the first circle that's found. The output file is left as it was.
+- `-o` can't name a file that holds exactly the listing that was read, even if that came through a
+  pipe. So it can't name an exact copy either.
 - Percentages have at most two decimals, and a tie rounds up. A rounded one is marked with ≈, and one
   that would round to nothing or to the whole reads <0.01% or >99.99%.
 - Two identical hotels are enough for a stack, even if they're jointly owned. A hotel that nobody

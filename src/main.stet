@@ -86,19 +86,16 @@ fn read_input(file: cli.FileOrDash, out: cli.File?) -> Text fails Failure {
   bytes.into_text() else fail Failure.refused(["the listing isn't UTF-8 text"])
 }
 
-// Also returns whether they came from the file that `out` names, as they do in `- -o x < x`.
+// Also returns whether `out` holds them. It goes by contents, since a pipe hides where it's from.
 fn read_bytes(file: cli.FileOrDash, out: cli.File?) -> (List<u8>, Bool) {
-  if file.path() is some(input) {
-    bytes = io.reader(input).read_all()
-    return (bytes, out is some(output) and io.is_same_file(input, output.path()))
-  }
+  bytes = io.reader_or_stdin(file.path()).read_all()
+  is_output = not bytes.is_empty() and out is some(output) and has_contents(output.path(), bytes)
+  (bytes, is_output)
+}
 
-  if out is some(output) and io.open_stdin() is some(redirected) {
-    is_output = io.stat(output.path()) is some(stat) and stat.is_same_file(redirected.stat())
-    return (redirected.read_all(), is_output)
-  }
-
-  (io.read_stdin(), false)
+fn has_contents(path: Path, bytes: [u8]) -> Bool {
+  stat = io.stat(path) else return false
+  stat.kind is :file and stat.size == bytes.size and io.read(path) == bytes
 }
 
 fn assess(listed: listing.Listing, choices: Choices) -> Assessment fails Failure {
