@@ -118,3 +118,8 @@ test "any group that's written out reads back, wherever its holdings are" (
     holdings: company.holdings.sorted_by(holding => holding.holder),
   }) == group.companies
 }
+
+test "a holding isn't lost in the comment above it, when a lone CR ends that" {
+  expect mistakes("company: A\ncompany: B\n# Bought in May\rholding: A | B | 60%")
+    == ["3: there's a line break in this line that isn't LF or CR LF"]
+}
