@@ -123,3 +123,27 @@ test "a holding isn't lost in the comment above it, when a lone CR ends that" {
   expect mistakes("company: A\ncompany: B\n# Bought in May\rholding: A | B | 60%")
     == ["3: there's a line break in this line that isn't LF or CR LF"]
 }
+
+// These are all of the breaks that Unicode makes mandatory, in UAX #14.
+test "whatever breaks a line, the next one is read as a line or refused" {
+  lines: List<Str> = [
+    "# Ours",
+    "company: A",
+    "company: B | Wales",
+    "hotel: C",
+    "",
+    "# Bought in May",
+    "holding: A | B | 60%",
+    "title: Group",
+    "parent: A",
+  ]
+
+  at = each(1..9)
+  line_break = each("\n", "\r\n", "\r", "\u{b}", "\u{c}", "\u{85}", "\u{2028}", "\u{2029}")
+  text = lines[..at].join("\n") + line_break + lines[at..].join("\n")
+  if line_break.ends_with("\n") or lines[at - 1].is_empty() or lines[at].is_empty() {
+    expect parse(text) == parse(lines.join("\n"))
+  } else {
+    expect mistakes(text).has("{at}: there's a line break in this line that isn't LF or CR LF")
+  }
+}
