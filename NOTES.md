@@ -28,6 +28,8 @@
 - Holdings may add up to less than the whole. The rest belongs to others who aren't drawn, and the
   threshold is measured against all of a company's votes.
 - Names match whatever their case and spacing, and can't contain `|`.
+- Lines end with LF or CR LF. Any other line break inside a line, such as a lone CR, is refused, even
+  in a comment.
 - A second holding between the same two companies is refused, so classes of shares have to be
   combined on one line. So is a portion with no `%` or `/`, and a threshold above 100%.
 - A refusal lists every mistaken line. If there are none, it lists every total above the whole, and

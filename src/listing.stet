@@ -18,6 +18,7 @@ pub data Mistakes { all: List<Mistake> }
 pub type Problem =
   | unknown_keyword
   | unprintable
+  | stray_line_break
   | malformed(Keyword)
   | repeated_setting(Keyword)
   | repeated_company(name: Text)
@@ -39,6 +40,7 @@ pub fn Problem.message(self) -> Text {
   match self {
     :unknown_keyword => "expected one of {Keyword.all.map(keyword => "{keyword.name}:").join(" ")}"
     :unprintable => "there's a control character in this line"
+    :stray_line_break => "there's a line break in this line that isn't LF or CR LF"
     :malformed(keyword) => "expected \"{keyword.name}: {keyword.form}\""
     :repeated_setting(keyword) => "the {keyword.name} is already given"
     :repeated_company(name) => "\"{name}\" is already listed"
@@ -53,6 +55,11 @@ pub fn Problem.message(self) -> Text {
 pub fn parse(text: Str) -> Listing fails Mistakes {
   var entries = List<Entry>(), mistakes = List<Mistake>()
   for at, line in text.trim_prefix("\u{feff}").lines() {
+    if has_stray_break(line) {
+      mistakes.push(Mistake { line: at + 1, problem: :stray_line_break })
+      continue
+    }
+
     content = unicode.words(line).join(" ")
     if content.is_empty() or content.starts_with("#") { continue }
     entries.push(Entry.parse(at + 1, content)) catch problem {
@@ -71,6 +78,13 @@ pub fn parse(text: Str) -> Listing fails Mistakes {
   }
 
   reader.listing
+}
+
+// Only some editors show these as line ends, so there's no telling whether what follows one is
+// meant as a line of its own. That goes for a comment too.
+fn has_stray_break(line: Str) -> Bool {
+  breaks: [Char] = ['\r', '\u{b}', '\u{c}', '\u{85}', '\u{2028}', '\u{2029}']
+  unicode.trim(line).char_list().any(char => breaks.has(char))
 }
 
 pub fn parse_threshold(written: Str) -> Fraction fails Problem {
