@@ -384,3 +384,23 @@ test "subsidiaries keep their listed order, even if a hotel is listed before its
   expect subsidiaries.sorted_by(box => box.frame.x).flat_map(box => box.names)
     == ["First", "Second"]
 }
+
+test "subsidiaries keep their listed order, even if there's a joint venture elsewhere" {
+  seen = read_svg(chart_of("""
+    company: Top
+    company: First
+    company: Europe
+    company: Spain
+    company: Venture
+    company: Second
+    holding: Top | First | 100%
+    holding: Top | Europe | 100%
+    holding: Europe | Spain | 100%
+    holding: Top | Venture | 50%
+    holding: Spain | Venture | 50%
+    holding: Top | Second | 100%
+    """))
+
+  names = seen.boxes.sorted_by(box => box.frame.x).flat_map(box => box.names)
+  expect names.filter(name => name == "First" or name == "Second") == ["First", "Second"]
+}
