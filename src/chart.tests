@@ -1,5 +1,5 @@
 import ./fraction
-import ./group { Group }
+import ./group { Company, Group }
 import ./listing
 import ./percent
 import ./picture { Panel, Picture, contents, covers, overlap, read_svg, widened }
@@ -403,4 +403,34 @@ test "subsidiaries keep their listed order, even if there's a joint venture else
 
   names = seen.boxes.sorted_by(box => box.frame.x).flat_map(box => box.names)
   expect names.filter(name => name == "First" or name == "Second") == ["First", "Second"]
+}
+
+// Joint ownership only has a reason to move a company that holds part of a joint venture, itself or
+// through others. Any other two with the same holders could change places at no cost.
+fn expect_listed_order(group: Group, seen: Picture) {
+  holders = group.companies.map(company => company.holdings.map(holding => holding.holder))
+  var is_movable = List.filled(holders.size, false)
+  for at in reverse 0..holders.size {
+    if holders[at].size > 1 or is_movable[at] {
+      for holder in holders[at] { is_movable[holder] = true }
+    }
+  }
+
+  from_left = seen.boxes
+    .sorted_by(box => box.frame.x)
+    .filter_map(box => group.companies.find_where(company => company.name == box.names[0]))
+    .filter(at => not is_movable[at])
+  for _, siblings in from_left.group_by(at => holders[at]) { expect siblings.is_sorted() }
+}
+
+test "companies with the same holders keep their listed order" (plan: GroupPlan) {
+  group = plan.build()
+  expect_listed_order(group, read_svg(svg(Assessment(group, fraction.of(1, 2)), none)))
+}
+
+test "they keep it in a crowded chart too" {
+  // With no hotels, nothing is stacked, so twins get boxes of their own.
+  built = samples.crowded_plan(each(0..8)).build()
+  group = Group(built.companies.map(company => Company { ..company, is_hotel: false }), 0)
+  expect_listed_order(group, read_svg(svg(Assessment(group, fraction.of(1, 2)), none)))
 }
