@@ -41,6 +41,7 @@
 - Two identical hotels are enough for a stack, even if they're jointly owned. A hotel that nobody
   holds keeps its own box. Each stack's names are listed below the chart.
 - "Between its owners" means that a box's center is between those of its leftmost and rightmost owner.
-- The same listing always gives the same chart. Companies keep their listed order, except where
-  joint ownership moves them.
+- The same listing always gives the same chart. Companies with the same holders are in their listed
+  order from left to right. Only one that holds part of a joint venture, itself or through others,
+  may be moved, to bring that venture's owners together.
 - The table has the companies in their listed order, except that each one waits for its holders.

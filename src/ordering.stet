@@ -48,11 +48,12 @@ fn first_rows(nodes: [Node]) -> List<List<Size>> {
   rows
 }
 
-// Puts each node under those above it, from the top down. `wished` decides among siblings.
+// Puts each node under those above it, from the top down. `wished` decides among siblings,
+// except that peers stay in their listed order.
 fn settle(nodes: [Node], wished: [List<Size>]) -> Order {
   var order = Order { rows: [], ranks: List<Size>.filled(nodes.size, 0) }, sequence = List<Size>()
   for wished_row in wished {
-    row = order.anchored(nodes, wished_row).sorted_by(spot => spot.rank)
+    row = order.anchored(nodes, with_peers_in_order(nodes, wished_row)).sorted_by(spot => spot.rank)
     order.rows.push(row.map(spot => spot.node))
 
     var spots = sequence.map(node => Spot { node, rank: F64(order.ranks[node]) })
@@ -68,6 +69,17 @@ fn settle(nodes: [Node], wished: [List<Size>]) -> Order {
   }
 
   order
+}
+
+// Each set of peers keeps the places that it has in the row, and fills them in its listed order.
+fn with_peers_in_order(nodes: [Node], row: [Size]) -> List<Size> {
+  places = List<Size>.filled_by(row.size, at => at).sorted_by(at => nodes[row[at]].first_peer)
+  var ordered = copy row
+  for at, node in row.sorted_by(node => (nodes[node].first_peer, node)) {
+    ordered[places[at]] = node
+  }
+
+  ordered
 }
 
 // Where a node belongs among the ranks of the rows above it. `side` breaks a tie.
