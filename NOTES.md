@@ -8,6 +8,11 @@
   against the same threshold as the votes, and a company is flagged when just one of them exceeds it.
 - **When are two hotel companies identical?** Here they need the same holders, with exactly the same
   shares and votes, and the same note, so that hotels in different countries can be kept apart.
+  Notes have to match exactly, so "Wales" and "wales" make two boxes.
+- **Should a refusal name every circle?** It names one, so a listing with two separate circles takes
+  two rounds to mend.
+- **Should names allow the invisible direction marks that come with pasted Arabic or Hebrew?** They're
+  refused as control characters, since they can change how a name reads.
 
 ## What must always hold
 1. Our stake in a company is exactly the sum, over every chain of holdings, of the shares multiplied
@@ -27,7 +32,8 @@
   own, which are outside the group.
 - Holdings may add up to less than the whole. The rest belongs to others who aren't drawn, and the
   threshold is measured against all of a company's votes.
-- Names match whatever their case and spacing, and can't contain `|`.
+- Names match whatever their case and spacing, except that Turkish ı and İ don't match I and i.
+  Names, notes and the title can't contain `|`.
 - Lines end with LF or CR LF. Any other line break inside a line, such as a lone CR, is refused, even
   in a comment.
 - A second holding between the same two companies is refused, so classes of shares have to be
@@ -35,7 +41,8 @@
 - A refusal lists every mistaken line. If there are none, it lists every total above the whole, and
   the first circle that's found. The output file is left as it was.
 - `-o` can't name a file that holds exactly the listing that was read, even if that came through a
-  pipe. So it can't name an exact copy either.
+  pipe. So it can't name an exact copy either. A listing that's changed on its way through the pipe
+  isn't protected, and neither is one that the shell writes to with `>` or `>>`.
 - Percentages have at most two decimals, and a tie rounds up. A rounded one is marked with ≈, and one
   that would round to nothing or to the whole reads <0.01% or >99.99%.
 - Two identical hotels are enough for a stack, even if they're jointly owned. A hotel that nobody
