@@ -1,18 +1,7 @@
 # Notes
 
 ## Open questions
-- **Should a threshold below 50% shade a company where somebody else has more votes?** With a
-  threshold of 30%, the group's 35% controls a company even if a partner holds the other 65%. That's
-  the rule as SPEC.md gives it, so it's followed.
-- **What counts as control differing from ownership?** SPEC.md doesn't say. The stake is measured
-  against the same threshold as the votes, and a company is flagged when just one of them exceeds it.
-- **When are two hotel companies identical?** Here they need the same holders, with exactly the same
-  shares and votes, and the same note, so that hotels in different countries can be kept apart.
-  Notes have to match exactly, so "Wales" and "wales" make two boxes.
-- **Should a refusal name every circle?** It names one, so a listing with two separate circles takes
-  two rounds to mend.
-- **Should names allow the invisible direction marks that come with pasted Arabic or Hebrew?** They're
-  refused as control characters, since they can change how a name reads.
+None.
 
 ## What must always hold
 1. Our stake in a company is exactly the sum, over every chain of holdings, of the shares multiplied
@@ -21,13 +10,27 @@
    exceed the threshold. Meeting the threshold isn't enough.
 3. A circle of holdings, or shares or votes that add up to more than the whole, is refused with the
    companies' names, and nothing is drawn.
-4. Every company is on the chart once, by itself or counted in a stack, and a stack never hides a
-   difference between its companies.
-5. A jointly owned company is below its owners and between them.
+4. Every company that's shown is on the chart once, by itself or counted in a stack, and a stack
+   never hides a difference between its companies.
+5. A jointly owned company is below its owners and between them, wherever their holdings are drawn.
 6. Every holding has its own label, on a line that I can follow: no box covers another, no line runs
    through a box, and two holders' lines never run along each other.
+7. In a branch or on a sheet, a company's stake, votes, shading and flag are exactly those on the
+   whole chart.
+8. A branch names and counts only the parent, the chosen company, what that holds directly or
+   indirectly, and the direct and indirect holders of all these.
+9. Across a set of sheets, every company shown is at home exactly once, every holding among them is
+   drawn exactly once, and every reference and index entry names the right sheets.
+10. Old and new sheets never mix in a folder.
 
 ## Other rules
+- A threshold below 50% is followed even where somebody else has more votes. At 30%, the group's 35%
+  controls a company whose partner holds the other 65%.
+- A company is flagged when just one of its stake and its votes exceeds the threshold.
+- Hotels are identical if they have the same holders, with exactly the same shares and votes, and
+  exactly the same note. So "Wales" and "wales" make two boxes.
+- The invisible direction marks that come with pasted Arabic or Hebrew are refused as control
+  characters.
 - The parent is drawn dark, and not in the shade of a controlled company. It may have holders of its
   own, which are outside the group.
 - Holdings may add up to less than the whole. The rest belongs to others who aren't drawn, and the
@@ -52,3 +55,17 @@
   order from left to right. Only one that holds part of a joint venture, itself or through others,
   may be moved, to bring that venture's owners together.
 - The table has the companies in their listed order, except that each one waits for its holders.
+- A branch numbers its own stacks from 1. Sheets have the stack numbers and the key of the chart that
+  the same options give.
+- Every sheet is 1650 by 1170 pixels however little is on it, so that all print at one scale, except
+  for the larger ones that README.md describes.
+- A branch that fits on a sheet isn't cut. For this, a joint venture is in the branch of the holder
+  with the most shares, or the first of them in the table. A holder outside the group only counts if
+  they all are.
+- A company that nobody holds is at home on the first sheet that it's drawn on.
+- Two sheets in a row are written as a range, as in `Continued on sheets 4-5`. After `sheet-999.svg`
+  comes `sheet-1000.svg`.
+- A hidden file makes a folder not empty. A listing that's refused is reported first. If `-o` names a
+  file where `sheets` needs a folder, that's a failed write.
+- If a sheet can't be written, those before it are removed again. If only the index can't be printed,
+  the exit code is 3 and the sheets stay.
