@@ -84,6 +84,17 @@ pub fn Group.new(listed: [Company], parent: Size) -> Group fails Refusal {
   Group { companies, parent: new_positions[parent] }
 }
 
+// Keeps the companies at these rising positions, which include the parent and all their holders.
+pub fn Group.only(self, kept: [Size]) -> Group {
+  var new_positions = List<Size>.filled(@companies.size, 0)
+  for position, at in kept { new_positions[at] = position }
+
+  Group {
+    companies: kept.map(at => @companies[at].renumbered(new_positions)),
+    parent: new_positions[@parent],
+  }
+}
+
 // Whether the group has just the listed companies, holdings and parent, in whatever order.
 pub spec fn Group.is_as_listed(self, listed: [Company], parent: Int) -> Bool {
   any new_positions: List<Size> {

@@ -8,11 +8,15 @@ import ./group { Company, Group, Holding, exact_total }
 // shares are multiplied by the holder's stake. The parent has all of itself.
 pub data Interest { stake: Fraction, votes: Fraction, is_controlled: Bool }
 
+// The company that a branch was picked for, and how many companies the whole group has.
+pub data Extract { name: Text, whole_size: Size }
+
 // A group, with all that the table and the chart say about it.
 pub type Assessment {
   pub readonly group: Group,
   pub readonly threshold: Fraction,
   pub readonly interests: List<Interest>,
+  pub readonly extract: Extract? = none,
 }
   claim @interests.size == @group.companies.size
   claim every at, interest in @interests {
@@ -24,6 +28,16 @@ pub fn Assessment.new(take group: Group, take threshold: Fraction) -> Assessment
   claim result.group == old group, result.threshold == old threshold
 
   Assessment { interests: interests(group, threshold), group, threshold }
+}
+
+// Returns an extract for `name`, with the companies at the positions in `kept`.
+pub fn Assessment.only(self, kept: [Size], name: Str) -> Assessment {
+  Assessment {
+    group: @group.only(kept),
+    threshold: @threshold,
+    interests: kept.map(at => @interests[at]),
+    extract: Extract { name, whole_size: @group.companies.size },
+  }
 }
 
 pub fn Assessment.standing(self, company: Size) -> Standing {
