@@ -24,7 +24,7 @@ pub fn svg(assessment: Assessment, given_title: Text?) -> Text {
   title = given_title else "{assessment.parent_name()}: ownership and control"
   var page = Page { width: max(placed.size.width, least_width) }
   page.write(:title, title, faces.ink)
-  page.write(:body, report.control_rule(assessment), faces.soft_ink)
+  for sentence in report.preamble(assessment) { page.write(:body, sentence, faces.soft_ink) }
   page.y += margin
   page.add(diagram(cards, all_faces, placed), placed.size)
   (key, key_size) = legend.draw(assessment, all_faces, page.width)

@@ -92,9 +92,11 @@ pub fn parse_threshold(written: Str) -> Fraction fails Problem {
   fail Problem.bad_threshold(written)
 }
 
-pub fn Listing.find(self, name: Str) -> Size? {
+pub fn Listing.find(self, name: Str) -> Size? { find_company(@companies, name) }
+
+pub fn find_company(companies: [Company], name: Str) -> Size? {
   key = name_key(name)
-  @companies.find_where(company => name_key(company.name) == key)
+  companies.find_where(company => name_key(company.name) == key)
 }
 
 fn name_key(name: Str) -> Text { unicode.name_key(unicode.words(name).join(" ")) }

@@ -1,6 +1,7 @@
 // The command: reads a listing, and prints or saves what's made from it.
 import cli
 import io
+import ./branch
 import ./chart
 import ./group { Group }
 import ./interest { Assessment }
@@ -17,13 +18,17 @@ type Command =
 data Choices {
   parent: Text?,     // the parent, in place of the file's
   threshold: Text?,  // control needs more of the votes than this, such as 50% or 2/3
+  branch: Text?,     // show only this company, what it holds, and their holders
   out: cli.File?,    // save to this file, and print nothing
 }
 
 Options is cli.Cli { command as "COMMAND" }
 
 Choices is cli.Cli {
-  parent as "--parent NAME", threshold as "--threshold PORTION", out as "-o --out"
+  parent as "--parent NAME",
+  threshold as "--threshold PORTION",
+  branch as "--branch NAME",
+  out as "-o --out"
 }
 
 type Failure = refused(reasons: List<Text>) | cannot_start(Text) | output_lost(Text)
@@ -51,14 +56,15 @@ fn complain(exit_code: u8, reasons: [Text]) -> u8 {
 }
 
 fn run(command: Command) fails Failure {
-  // What's drawn or listed is the assessment of the listing that was read.
+  // What's drawn or listed is the chosen part of the assessment of the listing that was read.
   claim before listing.parse(text) {
     any read_input(_, _) returned input { input == text }
   }
 
   claim before assess(listed, _) { listing.parse returned listed }
-  claim before chart.svg(assessment, _) { assess returned assessment }
-  claim before report.table_text(assessment) { assess returned assessment }
+  claim before chosen_part(whole, _) { assess returned whole }
+  claim before chart.svg(assessment, _) { chosen_part returned assessment }
+  claim before report.table_text(assessment) { chosen_part returned assessment }
 
   :chart(file, choices) | :table(file, choices) = command
   text = read_input(file, choices.out)
@@ -66,7 +72,7 @@ fn run(command: Command) fails Failure {
     fail Failure.refused(mistakes.all.map(found => "line {found.line}: {found.problem.message()}"))
   }
 
-  assessment = assess(listed, choices)
+  assessment = chosen_part(assess(listed, choices), choices.branch)
   output = match command {
     :chart(_, _) => chart.svg(assessment, listed.title)
     :table(_, _) => report.table_text(assessment)
@@ -131,4 +137,11 @@ fn assess(listed: listing.Listing, choices: Choices) -> Assessment fails Failure
   }
 
   Assessment(group, threshold)
+}
+
+fn chosen_part(whole: Assessment, branch_name: Text?) -> Assessment fails Failure {
+  name = branch_name else return whole
+  head = listing.find_company(whole.group.companies, name)
+    else fail Failure.cannot_start("--branch: \"{name}\" isn't listed")
+  branch.extract(whole, head)
 }

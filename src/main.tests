@@ -1,5 +1,6 @@
 // These tests run the real main on a simulated machine.
 import server/scenarios { CommandResult, read_file, run_command, write_file }
+import ./picture
 
 const chain = """
   parent: Top
@@ -112,5 +113,156 @@ test "a listing that's piped in isn't overwritten" with scenarios {
     expect run_command("table - -o in", input: chain)
       == refusal(2, ["--out would overwrite the listing"])
     expect read_file("in") == chain
+  })
+}
+
+const seaside = """
+  title: Seaside Hotels
+  parent: Seaside plc
+  threshold: 50%
+  company: Founders Trust
+  company: Seaside plc
+  company: North Ltd
+  company: South Ltd
+  company: Harbour GP
+  company: Harbour Fund LP
+  company: Bay Venture Ltd
+  hotel: Bay One Ltd
+  hotel: Bay Two Ltd
+  hotel: Moor Hotel Ltd
+  hotel: Pier Hotel Ltd
+  hotel: Rival Hotel Ltd
+  holding: Founders Trust | Seaside plc | 30%
+  holding: Seaside plc | North Ltd | 100%
+  holding: Seaside plc | South Ltd | 60%
+  holding: Harbour GP | Harbour Fund LP | 1% | 100%
+  holding: North Ltd | Bay Venture Ltd | 25%
+  holding: South Ltd | Bay Venture Ltd | 1/3
+  holding: Harbour Fund LP | Bay Venture Ltd | 40%
+  holding: Bay Venture Ltd | Bay One Ltd | 100%
+  holding: Bay Venture Ltd | Bay Two Ltd | 100%
+  holding: North Ltd | Moor Hotel Ltd | 100%
+  holding: South Ltd | Pier Hotel Ltd | 90% | 40%
+  holding: Harbour Fund LP | Rival Hotel Ltd | 100%
+
+  """
+
+test "a branch has its joint venture's other holders, but not what else they hold" with scenarios {
+  expected = """
+    A company is controlled when Seaside plc and the companies that it controls hold more than 50% of its votes.
+    Extract for North Ltd: 10 of 12 companies.
+
+    Company          Standing               Stake    Votes  Exact stake  Exact votes
+    Founders Trust   Outside the group         0%       0%  0            0
+    Seaside plc      Parent
+    North Ltd        Controlled              100%     100%  1            1
+    South Ltd        Controlled               60%      60%  3/5          3/5
+    Harbour GP       Outside the group         0%       0%  0            0
+    Harbour Fund LP  Outside the group         0%       0%  0            0
+    Bay Venture Ltd  Controlled, low stake    45%  ≈58.33%  9/20         7/12
+    Bay One Ltd      Controlled, low stake    45%     100%  9/20         1
+    Bay Two Ltd      Controlled, low stake    45%     100%  9/20         1
+    Moor Hotel Ltd   Controlled              100%     100%  1            1
+
+    """
+
+  with_tool(() => {
+    expect run_command("table - --branch 'North Ltd'", input: seaside)
+      == CommandResult { stdout: expected }
+  })
+}
+
+test "a branch is matched as a parent is, and spelled as it's listed" with scenarios {
+  expected = """
+    A company is controlled when Seaside plc and the companies that it controls hold more than 50% of its votes.
+    Extract for Pier Hotel Ltd: 4 of 12 companies.
+
+    Company         Standing                Stake  Votes  Exact stake  Exact votes
+    Founders Trust  Outside the group          0%     0%  0            0
+    Seaside plc     Parent
+    South Ltd       Controlled                60%    60%  3/5          3/5
+    Pier Hotel Ltd  High stake, no control    54%    40%  27/50        2/5
+
+    """
+
+  with_tool(() => {
+    expect run_command("table - --branch 'pier  HOTEL ltd'", input: seaside)
+      == CommandResult { stdout: expected }
+  })
+}
+
+test "a branch outside the group still shows the parent and its holder" with scenarios {
+  expected = """
+    A company is controlled when Seaside plc and the companies that it controls hold more than 50% of its votes.
+    Extract for Rival Hotel Ltd: 5 of 12 companies.
+
+    Company          Standing           Stake  Votes  Exact stake  Exact votes
+    Founders Trust   Outside the group     0%     0%  0            0
+    Seaside plc      Parent
+    Harbour GP       Outside the group     0%     0%  0            0
+    Harbour Fund LP  Outside the group     0%     0%  0            0
+    Rival Hotel Ltd  Outside the group     0%     0%  0            0
+
+    """
+
+  with_tool(() => {
+    expect run_command("table - --branch 'Rival Hotel Ltd'", input: seaside)
+      == CommandResult { stdout: expected }
+  })
+}
+
+test "a branch follows --parent and --threshold" with scenarios {
+  expected = """
+    A company is controlled when South Ltd and the companies that it controls hold more than 30% of its votes.
+    Extract for Bay Two Ltd: 8 of 12 companies.
+
+    Company          Standing             Stake    Votes  Exact stake  Exact votes
+    Founders Trust   Outside the group       0%       0%  0            0
+    Seaside plc      Outside the group       0%       0%  0            0
+    North Ltd        Outside the group       0%       0%  0            0
+    South Ltd        Parent
+    Harbour GP       Outside the group       0%       0%  0            0
+    Harbour Fund LP  Outside the group       0%       0%  0            0
+    Bay Venture Ltd  Controlled         ≈33.33%  ≈33.33%  1/3          1/3
+    Bay Two Ltd      Controlled         ≈33.33%     100%  1/3          1
+
+    """
+
+  with_tool(() => {
+    expect run_command(
+      "table - --branch 'Bay Two Ltd' --parent 'South Ltd' --threshold 30%",
+      input: seaside,
+    ) == CommandResult { stdout: expected }
+  })
+}
+
+test "a branch's chart names and counts no other company" with scenarios {
+  with_tool(() => {
+    printed = run_command("chart - --branch 'bay two ltd'", input: seaside).stdout
+    lines = picture.contents(printed, "text")
+    expect lines[1].ends_with("of its votes.")
+    expect lines[2] == "Extract for Bay Two Ltd: 8 of 12 companies."
+    expect lines.has("Bay Two Ltd")
+    for hidden in ["Bay One", "Moor", "Pier", "Rival", "Stack", "hotel companies"] {
+      expect not printed.contains(hidden)
+    }
+  })
+}
+
+test "an unlisted branch exits with 2, and a flaw outside the branch with 1" with scenarios {
+  command = each("chart", "table")
+  with_tool(() => {
+    expect run_command("{command} - --branch 'West Ltd'", input: seaside)
+      == refusal(2, [`--branch: "West Ltd" isn't listed`])
+
+    for flaw in [
+      "holding: Harbour GP | Rival Hotel Ltd | 1%",
+      "holding: Rival Hotel Ltd | Harbour GP | 1%",
+      "hotel: Rival Hotel Ltd",
+    ] {
+      refused = run_command("{command} - --branch 'Moor Hotel Ltd'", input: seaside + flaw)
+      expect refused.exit_code == 1 and refused.stdout == ""
+      expect refused.stderr.contains("Rival Hotel Ltd")
+    }
   })
 }

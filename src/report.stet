@@ -18,10 +18,19 @@ pub fn table_text(assessment: Assessment) -> Text {
     rows.push(row)
   }
 
-  "{control_rule(assessment)}\n\n{unicode.format_table(rows, [:left, :left, :right, :right])}"
+  columns = unicode.format_table(rows, [:left, :left, :right, :right])
+  "{preamble(assessment).join("\n")}\n\n{columns}"
 }
 
-pub fn control_rule(assessment: Assessment) -> Text {
+// The sentences above the table and each picture.
+pub fn preamble(assessment: Assessment) -> List<Text> {
+  rule = control_rule(assessment)
+  extract = assessment.extract else return [rule]
+  shown = assessment.group.companies.size
+  [rule, "Extract for {extract.name}: {shown} of {extract.whole_size} companies."]
+}
+
+fn control_rule(assessment: Assessment) -> Text {
   "A company is controlled when {assessment.parent_name()} and the companies that it controls "
     + "hold more than {percent.exact_text(assessment.threshold)} of its votes."
 }
