@@ -1,11 +1,14 @@
 // Draws the chart as an SVG document.
+part paper
+
 import markup
 import ./faces { Face, Label }
 import ./interest { Assessment }
 import ./layout { Extent, Layout, Point, Rect, Shape }
-import ./legend
+import ./legend { Legend }
 import ./lettering { Style }
 import ./report
+import ./sheets { Appearance }
 import ./stacks { Card }
 
 const margin = 36
@@ -19,18 +22,21 @@ const wash_reach = 12
 pub fn svg(assessment: Assessment, given_title: Text?) -> Text {
   cards = stacks.fold(assessment.group)
   all_faces = faces.for_cards(cards, assessment)
-  placed = layout.lay_out(List.filled_by(cards.size, at => shape(cards[at], all_faces[at])))
+  placed = layout.lay_out(shapes(cards, all_faces))
 
-  title = given_title else "{assessment.parent_name()}: ownership and control"
-  var page = Page { width: max(placed.size.width, least_width) }
-  page.write(:title, title, faces.ink)
-  for sentence in report.preamble(assessment) { page.write(:body, sentence, faces.soft_ink) }
-  page.y += margin
-  page.add(diagram(cards, all_faces, placed), placed.size)
-  (key, key_size) = legend.draw(assessment, all_faces, page.width)
-  page.y += wash_reach
-  page.add(key, key_size)
+  title = title_of(assessment, given_title)
+  var page = Page.new(assessment, title, max(placed.size.width, least_width))
+  key = legend.for_chart(assessment, all_faces, page.width)
+  page.add_body(diagram(cards, all_faces, placed), placed.size, key)
   page.document(title).xml()
+}
+
+fn title_of(assessment: Assessment, given: Text?) -> Text {
+  given else "{assessment.parent_name()}: ownership and control"
+}
+
+fn shapes(cards: [Card], all_faces: [Face]) -> List<Shape> {
+  List.filled_by(cards.size, at => shape(cards[at], all_faces[at]))
 }
 
 fn shape(card: Card, face: Face) -> Shape {
@@ -121,11 +127,26 @@ fn coordinates(point: Point) -> Text { "{point.x},{point.y}" }
 // A page that's filled from the top. `width` leaves out the margins.
 type Page { width: Int, y: Int = margin, parts: List<Html> = [] }
 
+// Returns a page that has just its heading.
+fn Page.new(assessment: Assessment, title: Str, width: Int) -> Page {
+  var page = Page { width }
+  page.write(:title, title, faces.ink)
+  for sentence in report.preamble(assessment) { page.write(:body, sentence, faces.soft_ink) }
+  page
+}
+
 fn Page.write(edit self, style: Style, text: Str, color: Str) {
   for line in style.wrap(text, @width) {
     @parts.push(style.draw(line, margin, @y, color))
     @y += style.line_height
   }
+}
+
+fn Page.add_body(edit self, drawing: Html, size: Extent, key: Legend) {
+  @y += margin
+  @add(drawing, size)
+  @y += wash_reach
+  @add(key.drawing(), key.size)
 }
 
 fn Page.add(edit self, drawing: Html, size: Extent) {
@@ -134,9 +155,10 @@ fn Page.add(edit self, drawing: Html, size: Extent) {
   @y += size.height
 }
 
+fn Page.size(self) -> Extent { Extent { width: @width + 2 * margin, height: @y + margin } }
+
 fn Page.document(self, title: Str) -> Html {
-  width = @width + 2 * margin
-  height = @y + margin
+  Extent { width, height } = @size()
   """
     <svg xmlns="http://www.w3.org/2000/svg" width="{width}" height="{height}" viewBox="0 0 {width} {height}" font-family="{lettering.font_family}">
     <title>{title}</title>

@@ -434,3 +434,59 @@ test "they keep it in a crowded chart too" {
   group = Group(built.companies.map(company => Company { ..company, is_hotel: false }), 0)
   expect_listed_order(group, read_svg(svg(Assessment(group, fraction.of(1, 2)), none)))
 }
+
+// Draws the sheets for these homes, whether or not they fit.
+fn sheets_with(assessment: Assessment, homes: [Int]) -> List<Text> {
+  deck = sheets.Deck(stacks.fold(assessment.group))
+  paper = Paper(assessment, none, deck.cards)
+  count = homes.max() else 0
+  List.filled_by(count, at => paper.svg(deck.sheet(homes, at + 1), at + 1, count))
+}
+
+test "a sheet has the chart's heading, key and stack numbers, and its own references and lists" {
+  assessment = samples.assess("""
+    company: Top
+    company: Mid | Spain
+    hotel: A
+    hotel: B
+    hotel: C
+    hotel: D
+    holding: Top | Mid | 40% | 60%
+    holding: Top | A | 10%
+    holding: Top | B | 10%
+    holding: Mid | C | 100%
+    holding: Mid | D | 100%
+    """)
+
+  [first, second] = sheets_with(assessment, [1, 1, 1, 2]) else panic("there are two")
+  whole = svg(assessment, none)
+  expect contents(second, "text")[..3] == contents(whole, "text")[..2] + ["Sheet 2 of 2"]
+  expect read_svg(first).boxes[1].words
+    == "Mid | Spain | Continued on sheet 2 | Stake 40% | Votes 60% | Controlled, low stake"
+  expect read_svg(second).boxes.map(box => box.words) == [
+    "Mid | Spain | See sheet 1 | Stake 40% | Votes 60% | Controlled, low stake",
+    "2 hotel companies | Stack 2 | Stake 40% | Votes 100% | Controlled, low stake",
+  ]
+
+  key = read_svg(whole).legend.lines.join(" ").cut_text("Stack 1").0
+  expect read_svg(second).legend.lines.join(" ")
+    == "{key}Stack 2: 2 hotel companies, each held as shown C; D"
+}
+
+test "a chart needs no more height on a sheet" (plan: GroupPlan) {
+  assessment = Assessment(plan.build(), fraction.of(1, 2))
+  deck = sheets.Deck(stacks.fold(assessment.group))
+  page = Paper(assessment, none, deck.cards).page(deck.sheet(deck.cards.map(_ => 1), 1), "")
+  expect page.size().height <= read_svg(svg(assessment, none)).size.height
+}
+
+test "a long stack's names run across the sheet" {
+  hotels = List.filled_by(
+    300,
+    at => "hotel: Seaside Inn {at} Ltd\nholding: Top | Seaside Inn {at} Ltd | 100%",
+  )
+  assessment = samples.assess("company: Top\n{hotels.join("\n")}")
+  seen = read_svg(sheets_with(assessment, [1, 1])[0])
+  expect seen.size == Extent { width: 1650, height: 1170 }
+  expect_each_company_named(assessment, seen)
+}

@@ -22,13 +22,14 @@ const figures_height = 24
 const banner_height = 20
 const sheet_step = 4  // How far each sheet of a stack shows behind the one in front.
 
-// A stack's number leads to its list of names below the chart.
+// A stack's number leads to its list of names below the chart. `reference` leads to other sheets.
 pub data Face {
   standing: Standing,
   stack_number: Int?,
   names: List<Text>,
   heading: List<Text>,
   note: List<Text>,
+  reference: List<Text> = [],
   stake: Text,
   votes: Text,
 }
@@ -64,12 +65,18 @@ fn Face.new(card: Card, stack_number: Int?, assessment: Assessment) -> Face {
   }
 }
 
+pub fn Face.with_reference(self, reference: Str) -> Face {
+  Face { ..self, reference: Style.figure.wrap(reference, box_width - 2 * padding) }
+}
+
 pub fn Face.size(self) -> Extent {
   Extent { width: box_width, height: @words_height() + 2 * padding + @footer_height() }
 }
 
 fn Face.words_height(self) -> Int {
-  @heading.size * Style.name.line_height + @note.size * Style.small.line_height
+  @heading.size * Style.name.line_height
+    + @note.size * Style.small.line_height
+    + @reference.size * Style.figure.line_height
 }
 
 fn Face.footer_height(self) -> Int {
@@ -97,6 +104,11 @@ pub fn Face.draw(self, frame: Rect) -> Html {
   for line in @note {
     parts.push(Style.small.draw(line, center, y, soft, :middle))
     y += Style.small.line_height
+  }
+
+  for line in @reference {
+    parts.push(Style.figure.draw(line, center, y, soft, :middle))
+    y += Style.figure.line_height
   }
 
   if @standing is :parent | :outside {

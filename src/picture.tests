@@ -1,7 +1,7 @@
 // Reads a chart's SVG back, so that tests can judge what a person would see in it. What belongs
 // together is worked out from where things are, and not from the order that they're written in.
 import ./faces
-import ./layout { Point, Rect }
+import ./layout { Extent, Point, Rect }
 import ./lettering { Style }
 
 // A company's box or a holding's label. Only a box has `names`, and only a stack has more than one
@@ -23,6 +23,7 @@ pub data Link { holder: Size, held: Size, stroke: Stroke, label: Panel }
 // The wash is made of areas, and of bands along lines. `room` is the part of the page between the
 // heading and the legend, measured from the same origin as the rest.
 pub data Picture {
+  size: Extent,
   room: Rect,
   boxes: List<Panel>,
   links: List<Link>,
@@ -46,7 +47,13 @@ pub fn read_svg(source: Str) -> Picture {
   links = tags(lines, "path").map(tag => follow(read_stroke(tag), boxes, labels))
   expect labels.all(label => links.count(link => link.label == label) == 1)
   expect tags(wash, "rect").all(tag => attribute(tag, "fill") != faces.white)
+
+  page = tags(source, "svg")[0]
+  size = Extent { width: number(page, "width"), height: number(page, "height") }
+  expect_legible(source.cut_text("<g ").0, Point { x: 0, y: 0 }, size)
+  expect_legible(key, read_shifts(source)[1], size)
   Picture {
+    size,
     room: read_room(source),
     boxes,
     links,
@@ -59,12 +66,24 @@ pub fn read_svg(source: Str) -> Picture {
   }
 }
 
+// The lines of the heading or the legend have to be on the page, and clear of each other.
+fn expect_legible(part: Str, shift: Point, size: Extent) {
+  page = Rect { x: -shift.x, y: -shift.y, width: size.width, height: size.height }
+  areas = read_writing(part.replace("&#39;", "'"))
+  for at, area in areas {
+    expect covers(page, area) and not areas[..at].any(other => overlap(other, area))
+  }
+}
+
+fn read_shifts(source: Str) -> List<Point> {
+  tags(source, "g")
+    .filter(tag => tag.starts_with(" transform"))
+    .map(tag => copy attribute(tag, "transform").trim_prefix("translate(").trim_suffix(")"))
+    .map(shift => read_point(shift.replace(" ", ",")))
+}
+
 fn read_room(source: Str) -> Rect {
-  [diagram, key] = tags(source, "g")
-      .filter(tag => tag.starts_with(" transform"))
-      .map(tag => copy attribute(tag, "transform").trim_prefix("translate(").trim_suffix(")"))
-      .map(shift => read_point(shift.replace(" ", ",")))
-    else panic("there's a diagram and a legend")
+  [diagram, key] = read_shifts(source) else panic("there's a diagram and a legend")
 
   page = tags(source, "svg")[0]
   (width, height) = (number(page, "width"), number(page, "height"))

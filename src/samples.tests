@@ -2,6 +2,8 @@
 import random
 import ./fraction
 import ./group { Company, Group, Holding }
+import ./interest { Assessment }
+import ./listing
 
 pub type Twelfths = u8 where it <= 12
 
@@ -95,4 +97,10 @@ pub fn group_of(size: Size, holdings: [(Size, Size, u64, u64)]) -> Group {
   }
 
   Group(companies, 0) catch _ { panic("a sample is valid") }
+}
+
+// Assesses a listing at 50%. If it names no parent, that's its first company.
+pub fn assess(text: Str) -> Assessment {
+  listed = listing.parse(text)
+  Assessment(Group(listed.companies, listed.parent else 0), fraction.of(1, 2))
 }
