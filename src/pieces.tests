@@ -1,0 +1,39 @@
+import ./samples { GroupPlan }
+
+// 1 and 2 are subsidiaries. They share the venture 5 with the partner 3, which also holds 7.
+fn pieces_of_at_most(room: Int) -> List<(Size?, List<Size>)> {
+  holdings: List<(Size, Size, u64)> = [
+    (0, 1, 90),
+    (0, 2, 90),
+    (1, 4, 90),
+    (1, 5, 10),
+    (2, 5, 20),
+    (3, 5, 70),
+    (5, 6, 90),
+    (3, 7, 90),
+  ]
+  group = samples.group_of(8, holdings.map(((holder, held, part)) => (holder, held, part, part)))
+  is_outsider = List.filled_by(8, at => at == 3 or at == 7)
+  divide(Deck(stacks.fold(group)), 0, is_outsider, cards => cards.size <= room)
+    .map(piece => (piece.holder, piece.cards))
+}
+
+test "a branch that fits stays whole, and a venture goes with our largest holder" {
+  expect pieces_of_at_most(6) == [(none, [0, 1, 4, 2, 5, 6]), (3, [7])]
+  expect pieces_of_at_most(3) == [(none, [0]), (0, [1, 4]), (0, [2, 5, 6]), (3, [7])]
+  expect pieces_of_at_most(2) == [(none, [0]), (0, [1, 4]), (0, [2]), (2, [5, 6]), (3, [7])]
+}
+
+test "each card but a follower is in one piece, and the parent comes first" (
+  plan: GroupPlan,
+  room: u8,
+) {
+  group = plan.build()
+  deck = Deck(stacks.fold(group))
+  parent = deck.cards.find_where(card => card.members.has(group.parent)) else panic("it has a card")
+  all = List<Size>.filled_by(deck.cards.size, at => at)
+  found = divide(deck, parent, all.map(at => at % 3 == 1), cards => cards.size <= room % 8)
+  expect found[0].cards[0] == parent
+  expect found.flat_map(piece => piece.cards).sorted()
+    == all.filter(at => not is_follower(deck, parent, at))
+}
