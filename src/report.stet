@@ -1,6 +1,7 @@
-// The figures behind the chart as a plain-text table, and the reasons why a group was refused.
+// The figures behind the chart as a plain-text table, the index to its sheets, and the reasons why
+// a group was refused.
 import unicode
-import ./group { Flaw }
+import ./group { Flaw, Group }
 import ./interest { Assessment }
 import ./percent
 
@@ -20,6 +21,13 @@ pub fn table_text(assessment: Assessment) -> Text {
 
   columns = unicode.format_table(rows, [:left, :left, :right, :right])
   "{preamble(assessment).join("\n")}\n\n{columns}"
+}
+
+// `homes` has the number of each company's sheet.
+pub fn index_text(group: Group, homes: [Int]) -> Text {
+  var rows: List<List<Text>> = [["Company", "Sheet"]]
+  for at, company in group.companies { rows.push([company.name, "{homes[at]}"]) }
+  unicode.format_table(rows, [:left, :left])
 }
 
 // The sentences above the table and each picture.

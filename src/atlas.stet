@@ -1,0 +1,22 @@
+// The chart as a set of sheets, with an index of where each company is at home.
+import ./chart { Paper }
+import ./cuts
+import ./interest { Assessment }
+import ./report
+import ./sheets { Deck }
+import ./stacks
+
+// `pictures` has each sheet's SVG, from sheet 1.
+pub data Atlas { pictures: List<Text>, index: Text }
+
+pub fn draw(assessment: Assessment, given_title: Text?) -> Atlas {
+  deck = Deck(stacks.fold(assessment.group))
+  paper = Paper(assessment, given_title, deck.cards)
+  homes = cuts.choose_homes(assessment, deck, paper)
+  count = homes.max() else panic("the parent has a home")
+  company_homes = sheets.company_homes(deck.cards, homes, assessment.group.companies.size)
+  Atlas {
+    pictures: List.filled_by(count, at => paper.svg(deck.sheet(homes, at + 1), at + 1, count)),
+    index: report.index_text(assessment.group, company_homes),
+  }
+}

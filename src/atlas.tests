@@ -1,0 +1,204 @@
+// These read a set of sheets back as a person would, and judge it by the listing alone.
+import ./branch
+import ./fraction
+import ./picture { Panel, Picture, contents, read_svg }
+import ./picture_checks
+import ./samples { GroupPlan, Twelfths }
+
+// A box's words, split into its reference and the rest.
+fn split_words(box: Panel) -> (Text, Text) {
+  var reference = List<Text>(), rest = List<Text>()
+  for line in box.words.split_text(" | ") {
+    is_start = line.starts_with("See sheet") or line.starts_with("Continued on")
+    if is_start or (not reference.is_empty() and line[0].is_digit()) {
+      reference.push(line)
+    } else {
+      rest.push(line)
+    }
+  }
+
+  (reference.join(" "), rest.join(" "))
+}
+
+fn is_at_home(box: Panel) -> Bool { not box.words.contains("See sheet") }
+
+fn continued_on(reference: Str) -> List<Int> {
+  var numbers = List<Int>()
+  for word in reference.words().filter(word => word[0].is_digit()) {
+    ends = word.trim_suffix(",").split('-').filter_map(end => end.to_int())
+    for number in ends[0]..=ends[ends.size - 1] { numbers.push(number) }
+  }
+
+  numbers
+}
+
+fn is_a3(seen: Picture) -> Bool { seen.size.width <= 1650 and seen.size.height <= 1170 }
+
+// Checks every rule on a set of sheets, and returns each company's home.
+fn checked_homes(assessment: Assessment) -> Map<Text, Int> {
+  atlas = draw(assessment, none)
+  pictures = atlas.pictures.map(source => read_svg(source))
+  var homes = Map<Text, Int>()
+  for at, seen in pictures {
+    expect contents(atlas.pictures[at], "text").has("Sheet {at + 1} of {pictures.size}")
+    expect seen.boxes.any(box => is_at_home(box))
+    for name in seen.boxes.filter(box => is_at_home(box)).flat_map(box => box.names) {
+      expect not homes.has(name)
+      homes[name] = at + 1
+    }
+  }
+
+  expect homes.get(assessment.parent_name()) == 1
+  expect atlas.index.lines()[1..].map(line => line.words().list().join(" "))
+    == assessment.group.companies.map(company => "{company.name} {home_of(homes, company.name)}")
+
+  whole = read_svg(chart.svg(assessment, none))
+  expect pictures.size == 1 or not is_a3(whole)
+  picture_checks.expect_lines_match_holdings(assessment, pictures)
+  for at, seen in pictures {
+    picture_checks.expect_only_control_shaded(assessment, seen)
+    picture_checks.expect_readable(seen)
+    expect_boxes_as_on_chart(seen, whole)
+    expect_references(assessment, seen, at + 1, homes)
+    if not is_a3(seen) {
+      expect seen.links.all(link => link.held == seen.links[0].held)
+      expect seen.boxes.size == seen.links.size + 1
+    }
+  }
+
+  homes
+}
+
+fn home_of(homes: Map<Text, Int>, name: Str) -> Int { homes.get(name) else panic("it has a home") }
+
+fn sheet_count(homes: Map<Text, Int>) -> Int { Set.of(homes.values()).size }
+
+fn expect_boxes_as_on_chart(seen: Picture, whole: Picture) {
+  legend = seen.legend.lines.join(" ") + " Stack "
+  expect legend.count("each held as shown") == seen.boxes.count(box => box.names.size > 1)
+  for box in seen.boxes {
+    usual =
+      whole.boxes.first_where(other => other.names == box.names) else panic("no stack is split")
+    words = split_words(box).1
+    expect words == split_words(usual).1 and box.fill == usual.fill
+    if words.cut_text("Stack ").1 is some(rest) {
+      heading = "Stack {rest.cut(' ').0}: {box.names.size} hotel companies, each held as shown"
+      expect legend.contains("{heading} {box.names.join("; ")} Stack ")
+    }
+  }
+}
+
+fn expect_references(assessment: Assessment, seen: Picture, number: Int, homes: Map<Text, Int>) {
+  companies = assessment.group.companies
+  for box in seen.boxes {
+    at = companies.find_where(company => company.name == box.names[0]) else panic("it's listed")
+    held_on = Set.of(
+      companies
+        .filter(company => company.holdings.any(holding => holding.holder == at))
+        .map(company => home_of(homes, company.name))
+    )
+
+    reference = split_words(box).0
+    if is_at_home(box) {
+      expect continued_on(reference) == held_on.keys().filter(other => other != number).sorted()
+      is_unheld = companies[at].holdings.is_empty() and at != assessment.group.parent
+      expect not is_unheld or held_on.is_empty() or held_on.has(number)
+    } else {
+      expect reference == "See sheet {home_of(homes, box.names[0])}" and held_on.has(number)
+    }
+  }
+}
+
+// The lines that list `name` as wholly held by `holder`.
+fn held_by(holder: Str, name: Str, keyword: Str = "company") -> Text {
+  "{keyword}: {name}\nholding: {holder} | {name} | 100%\n"
+}
+
+// Lists holder.0, holder.1 and so on.
+fn subsidiaries(holder: Str, count: Size, keyword: Str = "company") -> Text {
+  List.filled_by(count, at => held_by(holder, "{holder}.{at}", keyword)).join("")
+}
+
+fn partners_in(name: Str, count: Size) -> Text {
+  List.filled_by(count, at => "company: Fund {at}\nholding: Fund {at} | {name} | 1%\n").join("")
+}
+
+test "any group's sheets keep the rules" (plan: GroupPlan, twelfths: Twelfths) {
+  _ = checked_homes(Assessment(plan.build(), fraction.of(twelfths, 12)))
+}
+
+test "so do a crowded group's, and those of its branch, wherever the parent is" {
+  plan = GroupPlan { ..samples.crowded_plan(each(0..6)), parent: each(0, 5) }
+  whole = Assessment(plan.build(), fraction.of(1, 2))
+  expect sheet_count(checked_homes(whole)) > 1
+  _ = checked_homes(branch.extract(whole, 1))
+}
+
+const example: Str = embed "../examples/meridian.txt"
+
+expect sheet_count(checked_homes(samples.assess(example))) == 1
+
+test "100 direct subsidiaries go seven to a sheet" {
+  homes = checked_homes(samples.assess("company: P\n" + subsidiaries("P", 100)))
+  for at in 0..100 { expect home_of(homes, "P.{at}") == at / 7 + 1 }
+}
+
+test "three regions of six countries take a sheet for each country and its five" {
+  var text = "company: P\n" + subsidiaries("P", 3), countries = List<Text>()
+  for region in 0..3 {
+    text.add(subsidiaries("P.{region}", 6))
+    for country in 0..6 { countries.push("P.{region}.{country}") }
+  }
+
+  for country in countries { text.add(subsidiaries(country, 5)) }
+  homes = checked_homes(samples.assess(text))
+  expect sheet_count(homes) == 18
+  for country in countries {
+    for at in 0..5 {
+      expect home_of(homes, "{country}.{at}") == home_of(homes, country)
+    }
+  }
+}
+
+test "small branches share a sheet, even with large ones listed between them" {
+  var text = "company: P\n" + subsidiaries("P", 12)
+  for at in 0..12 {
+    text.add(subsidiaries("P.{at}", if at % 2 == 0 { 7 } else { 1 }))
+  }
+
+  expect sheet_count(checked_homes(samples.assess(text))) == 7
+}
+
+test "a long chain is cut by height" {
+  chain = List.filled_by(19, at => held_by("C{at}", "C{at + 1}")).join("")
+  expect sheet_count(checked_homes(samples.assess("company: C0\n" + chain))) == 4
+}
+
+fn larger_sheets(assessment: Assessment) -> List<Int> {
+  pictures = draw(assessment, none).pictures
+  List
+    .filled_by(pictures.size, at => at + 1)
+    .filter(number => not is_a3(read_svg(pictures[number - 1])))
+}
+
+test "seven holders fit, and eight get a larger sheet that the rest stay off" {
+  partners = each(6, 7)
+  venture = "company: V\nholding: P | V | 60%\n" + partners_in("V", partners)
+  assessment = samples.assess("company: P\n" + venture + subsidiaries("P", 7))
+  expect sheet_count(checked_homes(assessment)) == 2
+  expect larger_sheets(assessment).size == partners - 6
+}
+
+test "a parent with too many holders still has sheet 1" {
+  assessment = samples.assess("company: P\n" + partners_in("P", 9) + subsidiaries("P", 2))
+  expect sheet_count(checked_homes(assessment)) == 2
+  expect larger_sheets(assessment) == [1]
+}
+
+test "a stack with too many names gets a larger sheet" {
+  name = "Grand Hotel of the Baths and the Casino by the Sea"
+  text = "company: P\n" + held_by("P", name) + subsidiaries(name, 200, "hotel")
+  assessment = samples.assess(text + held_by(name, "Spa"))
+  expect home_of(checked_homes(assessment), "Spa") == 1
+  expect larger_sheets(assessment) == [2]
+}

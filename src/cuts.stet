@@ -1,0 +1,74 @@
+// Chooses each card's home sheet. Only a layout can tell what fits, so this tries sheets out.
+import ./chart { Paper }
+import ./interest { Assessment }
+import ./pieces { Piece }
+import ./sheets { Appearance, Deck }
+
+// Returns the number of each card's sheet.
+pub fn choose_homes(assessment: Assessment, deck: Deck, paper: Paper) -> List<Int> {
+  standings = deck.cards.map(card => assessment.standing(card.members[0]))
+  parent = standings.find(:parent) else panic("the parent has a card of its own")
+  all = List<Size>.filled_by(deck.cards.size, at => at)
+  cutter = Cutter { deck, paper, followers: all.filter(at => pieces.is_follower(deck, parent, at)) }
+  if cutter.fits(all) { return cutter.homes([all]) }
+
+  is_outsider = standings.map(standing => standing is :outside)
+  var drafts = List<Draft>()
+  for piece in pieces.divide(deck, parent, is_outsider, cards => cutter.fits(cards)) {
+    cutter.place(piece, edit drafts)
+  }
+
+  cutter.homes(drafts.map(draft => draft.cards()))
+}
+
+type Cutter { deck: read Deck, paper: read Paper, followers: List<Size> }
+
+// A sheet that's being filled. `drawn` has its pieces' cards and their holders. Once a piece hasn't
+// fitted, only those with fewer boxes than `too_many` are tried, which keeps the trials few.
+type Draft { pieces: List<List<Size>>, drawn: Set<Size>, too_many: Int? = none }
+
+fn Draft.cards(self) -> List<Size> { @pieces.flat_map(cards => cards) }
+
+// A piece goes on the first sheet with room that shows its holder or a card of its own, or else on
+// the last one. Filling the gaps on other sheets would scatter a branch through the set.
+fn Cutter.place(self, piece: Piece, edit drafts: List<Draft>) {
+  drawn = @trial(piece.cards).map(box => box.origin)
+  last = drafts.size - 1
+  for at, edit draft in drafts {
+    if draft.too_many is some(limit) and drawn.size >= limit { continue }
+    has_holder = piece.holder is some(holder) and draft.drawn.has(holder)
+    has_own_card = piece.cards.any(card => draft.drawn.has(card))
+    if not (has_holder or has_own_card or at == last) { continue }
+
+    if @fits(draft.cards() + piece.cards) {
+      draft.pieces.push(piece.cards)
+      draft.drawn.extend(drawn)
+      return
+    }
+
+    // A card that's too large for any sheet says nothing about the room on this one.
+    if piece.cards.size > 1 or @fits(piece.cards) { draft.too_many = drawn.size }
+  }
+
+  drafts.push(Draft { pieces: [piece.cards], drawn: Set.of(drawn) })
+}
+
+fn Cutter.fits(self, cards: [Size]) -> Bool { @paper.fits(@trial(cards)) }
+
+// The sheet that has these cards at home, if all the others shared a second one.
+fn Cutter.trial(self, cards: [Size]) -> List<Appearance> { @deck.sheet(@homes([copy cards]), 1) }
+
+// Numbers the sheets, and puts any card that's on none of them on one more. A follower's home is
+// the first sheet that it's drawn on.
+fn Cutter.homes(self, cards_by_sheet: [List<Size>]) -> List<Int> {
+  var homes = List.filled(@deck.cards.size, cards_by_sheet.size + 1)
+  for at, cards in cards_by_sheet {
+    for card in cards { homes[card] = at + 1 }
+  }
+
+  for card in @followers {
+    homes[card] = @deck.held[card].map(lower => homes[lower]).min() else panic("it holds something")
+  }
+
+  homes
+}
