@@ -202,3 +202,19 @@ test "a stack with too many names gets a larger sheet" {
   expect home_of(checked_homes(assessment), "Spa") == 1
   expect larger_sheets(assessment) == [2]
 }
+
+test "a reference that wraps doesn't push a full sheet off the paper" {
+  // Each word of the note is a line, so one of these leaves sheet 1 with less than a line to spare.
+  note = "{"W".repeat(10)} ".repeat(each(6..=14))
+  var text = "company: C0\ncompany: Fund | {note}\nholding: Fund | C1 | 0%\n"
+  for at in 0..5 { text.add(held_by("C{at}", "C{at + 1}")) }
+  text.add(subsidiaries("C0", 11))
+  for at in 0..11 {
+    text.add(subsidiaries("C0.{at}", 7))
+    if at % 2 == 0 { text.add("holding: Fund | C0.{at} | 0%\n") }
+  }
+
+  assessment = samples.assess(text)
+  _ = checked_homes(assessment)
+  expect larger_sheets(assessment).is_empty()
+}

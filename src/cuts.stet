@@ -18,16 +18,29 @@ pub fn choose_homes(assessment: Assessment, deck: Deck, paper: Paper) -> List<In
     cutter.place(piece, edit drafts)
   }
 
-  cutter.homes(drafts.map(draft => draft.cards()))
+  cutter.settled_homes(drafts.map(draft => draft.load))
 }
 
 type Cutter { deck: read Deck, paper: read Paper, followers: List<Size> }
 
+// The cards that are at home on one sheet, piece by piece.
+type Load { pieces: List<List<Size>> }
+
+fn Load.cards(self) -> List<Size> { @pieces.flat_map(cards => cards) }
+
+// Splits between pieces if there are several, and otherwise takes the head off the branch.
+fn Load.split(self) -> List<Load> {
+  if @pieces is [cards] {
+    return [Load { pieces: [copy cards[..1]] }, Load { pieces: [copy cards[1..]] }]
+  }
+
+  half = @pieces.size.ceil_div(2)
+  [Load { pieces: @pieces[..half] }, Load { pieces: @pieces[half..] }]
+}
+
 // A sheet that's being filled. `drawn` has its pieces' cards and their holders. Once a piece hasn't
 // fitted, only those with fewer boxes than `too_many` are tried, which keeps the trials few.
-type Draft { pieces: List<List<Size>>, drawn: Set<Size>, too_many: Int? = none }
-
-fn Draft.cards(self) -> List<Size> { @pieces.flat_map(cards => cards) }
+type Draft { load: Load, drawn: Set<Size>, too_many: Int? = none }
 
 // A piece goes on the first sheet with room that shows its holder or a card of its own, or else on
 // the last one. Filling the gaps on other sheets would scatter a branch through the set.
@@ -40,8 +53,8 @@ fn Cutter.place(self, piece: Piece, edit drafts: List<Draft>) {
     has_own_card = piece.cards.any(card => draft.drawn.has(card))
     if not (has_holder or has_own_card or at == last) { continue }
 
-    if @fits(draft.cards() + piece.cards) {
-      draft.pieces.push(piece.cards)
+    if @fits(draft.load.cards() + piece.cards) {
+      draft.load.pieces.push(piece.cards)
       draft.drawn.extend(drawn)
       return
     }
@@ -50,7 +63,26 @@ fn Cutter.place(self, piece: Piece, edit drafts: List<Draft>) {
     if piece.cards.size > 1 or @fits(piece.cards) { draft.too_many = drawn.size }
   }
 
-  drafts.push(Draft { pieces: [piece.cards], drawn: Set.of(drawn) })
+  drafts.push(Draft { load: Load { pieces: [piece.cards] }, drawn: Set.of(drawn) })
+}
+
+// A trial has one line for each reference, but the real numbers may need more. So this splits any
+// sheet that they overfill, which changes the numbers again. A single card gets a larger sheet.
+fn Cutter.settled_homes(self, take loads: List<Load>) -> List<Int> {
+  loop {
+    homes = @homes(loads.map(load => load.cards()))
+    var next = List<Load>()
+    for at, load in loads {
+      if load.cards().size == 1 or @paper.fits(@deck.sheet(homes, at + 1)) {
+        next.push(load)
+      } else {
+        next.append(load.split())
+      }
+    }
+
+    if next.size == loads.size { return homes }
+    loads = next
+  }
 }
 
 fn Cutter.fits(self, cards: [Size]) -> Bool { @paper.fits(@trial(cards)) }
