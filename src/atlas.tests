@@ -58,6 +58,7 @@ fn checked_homes(assessment: Assessment) -> Map<Text, Int> {
   for at, seen in pictures {
     picture_checks.expect_only_control_shaded(assessment, seen)
     picture_checks.expect_readable(seen)
+    picture_checks.expect_listed_order(assessment.group, seen)
     expect_boxes_as_on_chart(seen, whole)
     expect_references(assessment, seen, at + 1, homes)
     if not is_a3(seen) {
@@ -217,4 +218,8 @@ test "a reference that wraps doesn't push a full sheet off the paper" {
   assessment = samples.assess(text)
   _ = checked_homes(assessment)
   expect larger_sheets(assessment).is_empty()
+}
+
+test "a repeated holder isn't put to the right of a sibling that's listed after it" {
+  _ = checked_homes(samples.assess("company: P\n" + subsidiaries("P", 9) + subsidiaries("P.0", 9)))
 }

@@ -1,6 +1,7 @@
 // Chooses each card's home sheet. Only a layout can tell what fits, so this tries sheets out.
 import ./chart { Paper }
 import ./interest { Assessment }
+import ./layers
 import ./pieces { Piece }
 import ./sheets { Appearance, Deck }
 
@@ -9,7 +10,9 @@ pub fn choose_homes(assessment: Assessment, deck: Deck, paper: Paper) -> List<In
   standings = deck.cards.map(card => assessment.standing(card.members[0]))
   parent = standings.find(:parent) else panic("the parent has a card of its own")
   all = List<Size>.filled_by(deck.cards.size, at => at)
-  cutter = Cutter { deck, paper, followers: all.filter(at => pieces.is_follower(deck, parent, at)) }
+  followers = all.filter(at => pieces.is_follower(deck, parent, at))
+  owners = deck.cards.map(card => card.holdings.map(holding => holding.holder))
+  cutter = Cutter { deck, paper, followers, first_peers: layers.first_peers(owners) }
   if cutter.fits(all) { return cutter.homes([all]) }
 
   is_outsider = standings.map(standing => standing is :outside)
@@ -21,7 +24,7 @@ pub fn choose_homes(assessment: Assessment, deck: Deck, paper: Paper) -> List<In
   cutter.settled_homes(drafts.map(draft => draft.load))
 }
 
-type Cutter { deck: read Deck, paper: read Paper, followers: List<Size> }
+type Cutter { deck: read Deck, paper: read Paper, followers: List<Size>, first_peers: List<Size> }
 
 // The cards that are at home on one sheet, piece by piece.
 type Load { pieces: List<List<Size>> }
@@ -85,7 +88,17 @@ fn Cutter.settled_homes(self, take loads: List<Load>) -> List<Int> {
   }
 }
 
-fn Cutter.fits(self, cards: [Size]) -> Bool { @paper.fits(@trial(cards)) }
+fn Cutter.fits(self, cards: [Size]) -> Bool {
+  sheet = @trial(cards)
+  @keeps_listed_order(sheet) and @paper.fits(sheet)
+}
+
+// A repeated card hangs from nothing, so the layout can't keep its place among peers that do.
+fn Cutter.keeps_listed_order(self, sheet: [Appearance]) -> Bool {
+  repeated =
+    Set.of(sheet.filter(box => box.role is :repeat(_)).map(box => @first_peers[box.origin]))
+  sheet.all(box => box.card.holdings.is_empty() or not repeated.has(@first_peers[box.origin]))
+}
 
 // The sheet that has these cards at home, if all the others shared a second one.
 fn Cutter.trial(self, cards: [Size]) -> List<Appearance> { @deck.sheet(@homes([copy cards]), 1) }

@@ -43,7 +43,7 @@ pub fn build(owners: [List<Size>], is_outsider: [Bool]) -> List<Node> {
 }
 
 // Boxes are peers if they have the same owners, and there's no joint box anywhere below them.
-fn first_peers(owners: [List<Size>]) -> List<Size> {
+pub fn first_peers(owners: [List<Size>]) -> List<Size> {
   var is_above_joint = List.filled(owners.size, false)
   for box, its_owners in reverse owners {
     if its_owners.size > 1 or is_above_joint[box] {
