@@ -57,7 +57,7 @@ fn Cutter.place(self, piece: Piece, edit drafts: List<Draft>) {
     if not (has_holder or has_own_card or at == last) { continue }
 
     if @fits(draft.load.cards() + piece.cards) {
-      draft.load.pieces.push(piece.cards)
+      draft.load.pieces.push(copy piece.cards)
       draft.drawn.extend(drawn)
       return
     }

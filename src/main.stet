@@ -1,8 +1,10 @@
 // The command: reads a listing, and prints or saves what's made from it.
 import cli
 import io
+import ./atlas
 import ./branch
 import ./chart
+import ./folder
 import ./group { Group }
 import ./interest { Assessment }
 import ./listing
@@ -12,14 +14,15 @@ import ./report
 data Options { command: Command }
 
 type Command =
-  | chart(file: cli.FileOrDash, Choices)  // draw the group as an SVG picture
-  | table(file: cli.FileOrDash, Choices)  // list each company's stake and votes, exactly
+  | chart(file: cli.FileOrDash, Choices)   // draw the group as an SVG picture
+  | table(file: cli.FileOrDash, Choices)   // list each company's stake and votes, exactly
+  | sheets(file: cli.FileOrDash, Choices)  // save the chart as A3 sheets, and print their index
 
 data Choices {
   parent: Text?,     // the parent, in place of the file's
   threshold: Text?,  // control needs more of the votes than this, such as 50% or 2/3
   branch: Text?,     // show only this company, what it holds, and their holders
-  out: cli.File?,    // save to this file, and print nothing
+  out: cli.File?,    // the file to save in place of printing, or the folder that sheets needs
 }
 
 Options is cli.Cli { command as "COMMAND" }
@@ -35,7 +38,8 @@ type Failure = refused(reasons: List<Text>) | cannot_start(Text) | output_lost(T
 
 // A listing that's refused leaves the output as it was.
 claim before io.save_or_print(_, _) { assess returned _ }
-claim never uses files except [files.read, io.save_or_print]
+claim before folder.save_sheets(_, _) { assess returned _ }
+claim never uses files except [files.read, io.save_or_print, folder.save_sheets]
 
 fn main() -> u8 {
   options = cli.read<Options>("ownership") catch e { return cli.report(e) }
@@ -65,22 +69,46 @@ fn run(command: Command) fails Failure {
   claim before chosen_part(whole, _) { assess returned whole }
   claim before chart.svg(assessment, _) { chosen_part returned assessment }
   claim before report.table_text(assessment) { chosen_part returned assessment }
+  claim before atlas.draw(assessment, _) { chosen_part returned assessment }
 
-  :chart(file, choices) | :table(file, choices) = command
+  :chart(file, choices) | :table(file, choices) | :sheets(file, choices) = command
+  if command is :sheets(_, _) and choices.out is none {
+    fail Failure.cannot_start("sheets needs a folder: pass -o FOLDER")
+  }
+
   text = read_input(file, choices.out)
   listed = listing.parse(text) catch mistakes {
     fail Failure.refused(mistakes.all.map(found => "line {found.line}: {found.problem.message()}"))
   }
 
   assessment = chosen_part(assess(listed, choices), choices.branch)
-  output = match command {
-    :chart(_, _) => chart.svg(assessment, listed.title)
-    :table(_, _) => report.table_text(assessment)
+  out = choices.out?.path()
+  match command {
+    :chart(_, _) => save_or_print(out, chart.svg(assessment, listed.title))
+    :table(_, _) => save_or_print(out, report.table_text(assessment))
+    :sheets(_, _) =>
+      save_atlas(out else panic("it was checked above"), atlas.draw(assessment, listed.title))
   }
+}
 
-  io.save_or_print(choices.out?.path(), add => add(output)) catch e {
+fn save_or_print(out: Path?, output: Str) fails Failure {
+  io.save_or_print(out, add => add(output)) catch e {
     fail Failure.output_lost("couldn't write the output: {e}")
   }
+}
+
+fn save_atlas(out: Path, drawn: atlas.Atlas) fails Failure {
+  // There's no index unless every sheet was saved.
+  claim before io.save_or_print(_, _) { folder.save_sheets returned _ }
+
+  folder.save_sheets(out, drawn.pictures) catch failure {
+    fail match failure {
+      folder.NotEmpty(_) => Failure.cannot_start("the folder \"{out}\" isn't empty")
+      io.Error(e) => Failure.output_lost("couldn't write the sheets: {e}")
+    }
+  }
+
+  save_or_print(none, drawn.index)
 }
 
 fn read_input(file: cli.FileOrDash, out: cli.File?) -> Text fails Failure {

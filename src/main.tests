@@ -1,5 +1,7 @@
 // These tests run the real main on a simulated machine.
-import server/scenarios { CommandResult, read_file, run_command, write_file }
+import server/scenarios {
+  CommandResult, check_concurrent, main_host, read_file, run_command, write_file,
+}
 import ./picture
 
 const chain = """
@@ -264,5 +266,83 @@ test "an unlisted branch exits with 2, and a flaw outside the branch with 1" wit
       expect refused.exit_code == 1 and refused.stdout == ""
       expect refused.stderr.contains("Rival Hotel Ltd")
     }
+  })
+}
+
+fn files_in_pack() -> List<Text> {
+  main_host().edit_disk(disk => disk.files.keys()).filter(name => name.contains("pack")).sorted()
+}
+
+// The parent and 15 subsidiaries, which take three sheets.
+fn wide_listing() -> Text {
+  subsidiaries = List.filled_by(15, at => "company: S{at}\nholding: Top | S{at} | 60%\n")
+  "parent: Top\nthreshold: 50%\ncompany: Top\n{subsidiaries.join("")}"
+}
+
+test "sheets makes the folder, and prints just the index" with scenarios {
+  expected = """
+    Company         Sheet
+    Founders Trust  1
+    Seaside plc     1
+    North Ltd       1
+    Moor Hotel Ltd  1
+
+    """
+
+  with_tool(() => {
+    expect run_command("sheets - --branch 'Moor Hotel Ltd' -o pack", input: seaside)
+      == CommandResult { stdout: expected }
+    expect files_in_pack() == ["pack/sheet-001.svg"]
+
+    lines = picture.contents(read_file("pack/sheet-001.svg") else "", "text")
+    expect lines[0] == "Seaside Hotels"
+    expect lines[2..4] == ["Extract for Moor Hotel Ltd: 4 of 12 companies.", "Sheet 1 of 1"]
+  })
+}
+
+test "each sheet is in the file with its number" with scenarios {
+  with_tool(() => {
+    expect run_command("sheets - -o pack", input: wide_listing()).stdout.ends_with("S14      3\n")
+    expect files_in_pack().size == 3
+    for number in 1..=3 {
+      expect (read_file("pack/sheet-00{number}.svg") else "").contains(">Sheet {number} of 3<")
+    }
+  })
+}
+
+test "a folder with anything in it is left untouched" with scenarios {
+  name = each("pack/sheet-009.svg", "pack/sheet-001.svg", "pack/.hidden", "pack/inner/notes")
+  with_tool(() => {
+    write_file(name, "old\n")
+    expect run_command("sheets - -o pack", input: seaside)
+      == refusal(2, [`the folder "pack" isn't empty`])
+    expect files_in_pack() == [name] and read_file(name) == "old\n"
+  })
+}
+
+test "sheets needs -o, and creates nothing for a refused listing" with scenarios {
+  with_tool(() => {
+    expect run_command("sheets in") == refusal(2, ["sheets needs a folder: pass -o FOLDER"])
+    expect run_command("sheets - -o pack", input: chain + "holding: Inn | Top | 1%")
+      == refusal(1, [`circular holding: "Mid" -> "Inn" -> "Top" -> "Mid"`])
+    expect run_command("table pack") == refusal(2, [`"pack": no such file or folder`])
+  })
+}
+
+test "a disk that fills up leaves no index, and no part of a set" with scenarios {
+  free_bytes = each(0, 15_000)
+  with_tool(() => {
+    main_host().edit_disk(disk => { disk.free_bytes = free_bytes })
+    failed = run_command("sheets - -o pack", input: wide_listing())
+    expect failed.exit_code == 3 and failed.stdout == ""
+    expect failed.stderr.contains(if free_bytes == 0 { "sheet-001" } else { "sheet-002" })
+    expect files_in_pack().is_empty()
+  })
+}
+
+test "two runs at once never mix their sheets" with scenarios {
+  with_tool(() => {
+    write_file("wide", wide_listing())
+    check_concurrent("sheets wide -o pack", "sheets in -o pack")
   })
 }

@@ -58,6 +58,18 @@ do
   cmp other chart.svg
 done
 
+mkdir empty
+for folder in empty new/inner slash/; do
+  expect_exit 0 "$PROGRAM" sheets in -o $folder
+  expect_text $folder/sheet-001.svg 'Sheet 1 of 1'
+  expect_exit 2 "$PROGRAM" sheets in -o $folder
+  expect_text err "isn't empty"
+done
+
+expect_exit 3 "$PROGRAM" sheets in -o other
+expect_exit 3 "$PROGRAM" sheets in -o other/inner
+cmp other chart.svg
+
 expect_exit 2 "$PROGRAM" table missing
 expect_text err 'no such file or folder'
 
