@@ -89,6 +89,7 @@ fn Cutter.settled_homes(self, take loads: List<Load>) -> List<Int> {
 }
 
 fn Cutter.fits(self, cards: [Size]) -> Bool {
+  if cards.size > chart.most_boxes { return false }
   sheet = @trial(cards)
   @keeps_listed_order(sheet) and @paper.fits(sheet)
 }

@@ -22,6 +22,8 @@ const figures_height = 24
 const banner_height = 20
 const sheet_step = 4  // How far each sheet of a stack shows behind the one in front.
 
+pub const least_area = box_width * (Style.name.line_height + 2 * padding + figures_height)
+
 // A stack's number leads to its list of names below the chart. `reference` leads to other sheets.
 pub data Face {
   standing: Standing,

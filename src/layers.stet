@@ -64,7 +64,7 @@ fn link(edit nodes: [Node], upper: Size, lower: Size) {
 
 // Each box goes just below its lowest owner. Then an outsider, such as a partner in a joint
 // venture, sinks to just above what it holds, so that it needs no long line from the top.
-fn choose_rows(owners: [List<Size>], is_outsider: [Bool]) -> List<Size> {
+pub fn choose_rows(owners: [List<Size>], is_outsider: [Bool]) -> List<Size> {
   var rows = List<Size>()
   for its_owners in owners {
     rows.push(its_owners.map(owner => rows[owner] + 1).max() else 0)

@@ -58,6 +58,25 @@ pub fn lay_out(shapes: [Shape]) -> Layout {
   Layout { size: Extent { width: width else 0, height: levels.rows.last()?.1 else 0 }, boxes }
 }
 
+// Quickly finds a size that `lay_out` can't go below, from just what's in each row.
+pub fn least_size(shapes: [Shape]) -> Extent {
+  rows =
+    layers.choose_rows(shapes.map(shape => shape.owners), shapes.map(shape => shape.is_outsider))
+  var extents = List<Extent>()
+  for at, shape in shapes {
+    extents.grow_to(rows[at] + 1, Extent { width: -box_gap, height: 0 })
+    edit row = extents[rows[at]]
+    above = shape.labels.map(label => stem_length + label.height + 2 * label_margin).max() else 0
+    row.width += shape.width() + box_gap
+    row.height = max(row.height, above + shape.size.height)
+  }
+
+  Extent {
+    width: extents.map(row => row.width).max() else 0,
+    height: extents.sum(row => row.height),
+  }
+}
+
 // For each node: its width, its center, and where each line from above reaches it.
 type Columns { widths: List<Int>, centers: List<Int>, ports: List<List<Int>> }
 

@@ -16,7 +16,16 @@ fn shapes_for(owners: [List<Size>]) -> List<Shape> {
 }
 
 fn expect_readable(owners: [List<Size>]) {
-  readable.expect_rules(lay_out(shapes_for(owners)), owners)
+  placed = lay_out(shapes_for(owners))
+  readable.expect_rules(placed, owners)
+
+  least = least_size(shapes_for(owners))
+  expect least.width <= placed.size.width and least.height <= placed.size.height
+}
+
+test "a plain tree takes just its least size" {
+  shapes = shapes_for([[], [0], [1], [1], [1]])
+  expect least_size(shapes) == lay_out(shapes).size
 }
 
 test "an owner is centered over what it holds, and a joint venture between its owners" {

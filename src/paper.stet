@@ -4,6 +4,9 @@ part of chart
 const sheet_width = 1650
 const sheet_height = 1170
 
+// More boxes than this would cover the paper, even with nothing between them.
+pub const most_boxes = sheet_width * sheet_height / faces.least_area
+
 // What every sheet of a set shares. `all_faces` has a face for each card of the whole chart, so a
 // box has the same figures and stack number wherever it's drawn.
 pub type Paper { title: Text, heading: Page, key: Legend, all_faces: List<Face> }
@@ -16,6 +19,12 @@ pub fn Paper.new(assessment: Assessment, given_title: Text?, cards: [Card]) -> P
 }
 
 pub fn Paper.fits(self, sheet: [Appearance]) -> Bool {
+  // Most sheets that don't fit can be ruled out without the search that a layout takes.
+  least = layout.least_size(shapes(sheet.map(box => box.card), sheet.map(box => @face(box))))
+  if least.width > @heading.width or least.height > sheet_height - @heading.y - @key.size.height {
+    return false
+  }
+
   size = @page(sheet, "").size()
   size.width <= sheet_width and size.height <= sheet_height
 }
