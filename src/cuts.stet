@@ -43,30 +43,32 @@ fn Load.split(self) -> List<Load> {
 
 // A sheet that's being filled. `drawn` has its pieces' cards and their holders. Once a piece hasn't
 // fitted, only those with fewer boxes than `too_many` are tried, which keeps the trials few.
-type Draft { load: Load, drawn: Set<Size>, too_many: Int? = none }
+type Draft { load: Load = Load { pieces: [] }, drawn: Set<Size> = Set(), too_many: Int? = none }
 
-// A piece goes on the first sheet with room that shows its holder or a card of its own, or else on
-// the last one. Filling the gaps on other sheets would scatter a branch through the set.
 fn Cutter.place(self, piece: Piece, edit drafts: List<Draft>) {
   drawn = @trial(piece.cards).map(box => box.origin)
+  at = @find_room(piece, drawn.size, edit drafts) else drafts.size
+  drafts.grow_to(at + 1, Draft {})
+  drafts[at].load.pieces.push(piece.cards)
+  drafts[at].drawn.extend(drawn)
+}
+
+// Tries the sheets that show the piece's holder or a card of its own, and then the last one.
+// Filling the gaps on other sheets would scatter a branch through the set.
+fn Cutter.find_room(self, piece: Piece, box_count: Int, edit drafts: [Draft]) -> Size? {
   last = drafts.size - 1
   for at, edit draft in drafts {
-    if draft.too_many is some(limit) and drawn.size >= limit { continue }
+    if draft.too_many is some(limit) and box_count >= limit { continue }
     has_holder = piece.holder is some(holder) and draft.drawn.has(holder)
     has_own_card = piece.cards.any(card => draft.drawn.has(card))
     if not (has_holder or has_own_card or at == last) { continue }
-
-    if @fits(draft.load.cards() + piece.cards) {
-      draft.load.pieces.push(copy piece.cards)
-      draft.drawn.extend(drawn)
-      return
-    }
+    if @fits(draft.load.cards() + piece.cards) { return at }
 
     // A card that's too large for any sheet says nothing about the room on this one.
-    if piece.cards.size > 1 or @fits(piece.cards) { draft.too_many = drawn.size }
+    if piece.cards.size > 1 or @fits(piece.cards) { draft.too_many = box_count }
   }
 
-  drafts.push(Draft { load: Load { pieces: [piece.cards] }, drawn: Set.of(drawn) })
+  none
 }
 
 // A trial has one line for each reference, but the real numbers may need more. So this splits any
