@@ -4,6 +4,7 @@ import os
 import random
 import re
 import subprocess
+import tempfile
 import xml.etree.ElementTree as xml
 from fractions import Fraction
 from functools import cache
@@ -33,7 +34,7 @@ def ladder(rungs):
     return group
 
 
-def run(command, group):
+def run(command, group, *options):
     lines = ["parent: C0", "threshold: 50%"]
     for at, holdings in enumerate(group):
         lines.append(f"hotel: C{at}")
@@ -42,7 +43,50 @@ def run(command, group):
             lines.append(f"holding: C{holder} | C{at} | {written}")
     random.Random(2).shuffle(lines)
     listing = "\n".join(lines).encode()
-    return subprocess.check_output([os.environ["PROGRAM"], command, "-"], input=listing).decode()
+    arguments = [os.environ["PROGRAM"], command, "-", *options]
+    return subprocess.check_output(arguments, input=listing).decode()
+
+
+def boxes(picture):
+    """Yields each box's names, its look and words apart from any reference, and that reference."""
+    for box in picture.iterfind(f".//{SVG}g[{SVG}title]"):
+        words = " ".join(text.text for text in box.iterfind(f"{SVG}text"))
+        found = re.search(r"(See|Continued on) sheets? [-\d, ]+", words)
+        reference = found[0] if found else ""
+        names = tuple(box.find(f"{SVG}title").text.split("\n"))
+        yield names, (box.get("class"), words.replace(reference, "")), reference
+
+
+def sheets_named(reference):
+    runs = re.findall(r"(\d+)-?(\d*)", reference)
+    return [number for first, last in runs for number in range(int(first), int(last or first) + 1)]
+
+
+def check_sheets(group, chart):
+    folder = tempfile.mkdtemp(dir=".")
+    index = [line.split() for line in run("sheets", group, "-o", folder).splitlines()[1:]]
+    homes = {name: int(number) for name, number in index}
+    held_on = {name: set() for name in homes}
+    for at, holdings in enumerate(group):
+        for holder, _, _ in holdings:
+            held_on[f"C{holder}"].add(homes[f"C{at}"])
+
+    usual = {names: look for names, look, _ in boxes(chart)}
+    at_home = []
+    for number in range(1, len(os.listdir(folder)) + 1):
+        sheet = xml.parse(f"{folder}/sheet-{number:03}.svg").getroot()
+        assert (sheet.get("width"), sheet.get("height")) == ("1650", "1170")
+        line_count = 0
+        for names, look, reference in boxes(sheet):
+            assert look == usual[names]
+            if reference.startswith("See"):
+                assert sheets_named(reference) == [homes[names[0]]]
+            else:
+                assert sheets_named(reference) == sorted(held_on[names[0]] - {number})
+                at_home += [(name, number) for name in names]
+                line_count += len(group[int(names[0][1:])])
+        assert len(sheet.find(f".//{SVG}g[@class='lines']")) == line_count
+    assert len(index) == len(group) and sorted(at_home) == sorted(homes.items())
 
 
 def check(group):
@@ -58,14 +102,20 @@ def check(group):
     rows = [re.split("  +", line) for line in run("table", group).splitlines()[3:]]
     assert {row[0]: row[4:] for row in rows if row[1] != "Parent"} == expected
 
+    extract = run("table", group, "--branch", "C2").splitlines()[4:]
+    branch_rows = [re.split("  +", line) for line in extract]
+    shown = {row[0] for row in branch_rows}
+    assert len(shown) > 100 and branch_rows == [row for row in rows if row[0] in shown]
+
+    chart = xml.fromstring(run("chart", group))
     drawn, shaded = [], set()
-    for box in xml.fromstring(run("chart", group)).iterfind(f".//{SVG}g[{SVG}title]"):
-        names = box.find(f"{SVG}title").text.split("\n")
+    for names, (standing, _), _ in boxes(chart):
         drawn += names
-        if box.get("class").startswith("controlled"):
+        if standing.startswith("controlled"):
             shaded.update(names)
     assert sorted(drawn) == sorted(f"C{at}" for at in range(len(group)))
     assert shaded == {f"C{at}" for at in range(1, len(group)) if votes(at) > HALF}
+    check_sheets(group, chart)
 
 
 check(wide_group(3000))
