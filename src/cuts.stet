@@ -62,7 +62,7 @@ fn Cutter.find_room(self, piece: Piece, box_count: Int, edit drafts: [Draft]) ->
     has_holder = piece.holder is some(holder) and draft.drawn.has(holder)
     has_own_card = piece.cards.any(card => draft.drawn.has(card))
     if not (has_holder or has_own_card or at == last) { continue }
-    if @fits(draft.load.cards() + piece.cards) { return at }
+    if @fits(draft.load.cards() + copy piece.cards) { return at }
 
     // A card that's too large for any sheet says nothing about the room on this one.
     if piece.cards.size > 1 or @fits(piece.cards) { draft.too_many = box_count }

@@ -86,12 +86,51 @@ pub fn Group.new(listed: [Company], parent: Size) -> Group fails Refusal {
 
 // Keeps the companies at these rising positions, which include the parent and all their holders.
 pub fn Group.only(self, kept: [Size]) -> Group {
-  var new_positions = List<Size>.filled(@companies.size, 0)
-  for position, at in kept { new_positions[at] = position }
+  claim result.is_part_of(self, kept)
 
-  Group {
-    companies: kept.map(at => @companies[at].renumbered(new_positions)),
-    parent: new_positions[@parent],
+  var new_positions = List<Size?>.filled(@companies.size, none)
+  for position, at in kept {
+    invariant every other, found in new_positions {
+      if found is some(place) { kept.get(place) == other }
+    }
+
+    new_positions[at] = position
+  }
+
+  companies = kept.map(at => Company {
+    ..@companies[at],
+    holdings: @companies[at].holdings.map(holding => Holding {
+      ..holding,
+      holder: new_positions[holding.holder] else panic("a kept company's holders are kept"),
+    }),
+  })
+
+  prove every position, company in companies { company.is_within_whole() } by {
+    totals_ignore_holders(company.holdings, @companies[kept[position]].holdings, kept)
+  }
+
+  Group { companies, parent: new_positions[@parent] else panic("the parent is kept") }
+}
+
+// Whether this has just the companies of `whole` at `origins`, with all the holdings in them.
+pub spec fn Group.is_part_of(self, whole: Group, origins: [Size]) -> Bool {
+  @companies.size == origins.size
+    and origins[@parent] == whole.parent
+    and every at, company in @companies {
+      whole.companies.get(origins[at]) is some(original)
+        and company.name == original.name
+        and company.note == original.note
+        and company.is_hotel == original.is_hotel
+        and are_same_holdings(company.holdings, original.holdings, origins)
+    }
+}
+
+// `origins` turns a holder in `copies` into the same one in `originals`.
+pub spec fn are_same_holdings(copies: [Holding], originals: [Holding], origins: [Size]) -> Bool {
+  copies.size == originals.size and every at, holding in copies {
+    holding.shares == originals[at].shares
+      and holding.votes == originals[at].votes
+      and origins.get(holding.holder) == originals[at].holder
   }
 }
 

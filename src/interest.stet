@@ -2,7 +2,7 @@
 part chains
 
 import ./fraction { Fraction, Ratio }
-import ./group { Company, Group, Holding, exact_total }
+import ./group { Company, Group, Holding, are_same_holdings, exact_total }
 
 // `votes` are those of the parent and the companies that it controls. They count in full, where
 // shares are multiplied by the holder's stake. The parent has all of itself.
@@ -32,10 +32,28 @@ pub fn Assessment.new(take group: Group, take threshold: Fraction) -> Assessment
 
 // Returns an extract for `name`, with the companies at the positions in `kept`.
 pub fn Assessment.only(self, kept: [Size], name: Str) -> Assessment {
+  require kept.count(at => at == @group.parent) == 1
+  claim result.group.is_part_of(@group, kept), result.threshold == @threshold
+  claim every position, at in kept { result.interests[position] == @interests[at] }
+
+  part = @group.only(kept)
+  found = kept.map(at => @interests[at])
+  prove every position, interest in found {
+    follows_rules(interest, part, position, found[..position], @threshold)
+  } by {
+    same_holdings_give_same_figures(
+      part.companies[position].holdings,
+      found[..position],
+      @group.companies[kept[position]].holdings,
+      @interests[..kept[position]],
+      kept,
+    )
+  }
+
   Assessment {
-    group: @group.only(kept),
+    group: part,
     threshold: @threshold,
-    interests: kept.map(at => @interests[at]),
+    interests: found,
     extract: Extract { name, whole_size: @group.companies.size },
   }
 }
@@ -185,6 +203,27 @@ pub proof fn only_holders_matter(holdings: [Holding], all: [Interest], count: In
 
   if not holdings.is_empty() {
     only_holders_matter(holdings[..holdings.size - 1], all, count)
+  }
+}
+
+proof fn same_holdings_give_same_figures(
+  copies: [Holding],
+  above_copies: [Interest],
+  originals: [Holding],
+  above: [Interest],
+  origins: [Size],
+) {
+  require are_same_holdings(copies, originals, origins)
+  require every at, holding in copies {
+    above_copies.get(holding.holder) == above.get(originals[at].holder)
+  }
+
+  claim exact_stake(copies, above_copies) == exact_stake(originals, above)
+  claim exact_votes(copies, above_copies) == exact_votes(originals, above)
+
+  if not copies.is_empty() {
+    last = copies.size - 1
+    same_holdings_give_same_figures(copies[..last], above_copies, originals[..last], above, origins)
   }
 }
 

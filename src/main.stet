@@ -168,6 +168,14 @@ fn assess(listed: listing.Listing, choices: Choices) -> Assessment fails Failure
 }
 
 fn chosen_part(whole: Assessment, branch_name: Text?) -> Assessment fails Failure {
+  claim if branch_name is none { succeeds and identical(result, whole) }
+  claim if succeeds and branch_name is not none { branch.extract returned result }
+  claim before branch.extract(source, head) {
+    identical(source, whole)
+      and branch_name is some(given)
+      and listing.find_company(whole.group.companies, given) == head
+  }
+
   name = branch_name else return whole
   head = listing.find_company(whole.group.companies, name)
     else fail Failure.cannot_start("--branch: \"{name}\" isn't listed")

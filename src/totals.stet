@@ -78,3 +78,13 @@ proof fn any_holding_can_come_last(holdings: [Holding], at: Int, right: Right) {
     )
   }
 }
+
+proof fn totals_ignore_holders(copies: [Holding], originals: [Holding], origins: [Size]) {
+  require are_same_holdings(copies, originals, origins)
+  claim exact_total(copies, :shares) == exact_total(originals, :shares)
+  claim exact_total(copies, :votes) == exact_total(originals, :votes)
+
+  if not copies.is_empty() {
+    totals_ignore_holders(copies[..copies.size - 1], originals[..copies.size - 1], origins)
+  }
+}
