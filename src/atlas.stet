@@ -13,10 +13,10 @@ pub fn draw(assessment: Assessment, given_title: Text?) -> Atlas {
   deck = Deck(stacks.fold(assessment.group))
   paper = Paper(assessment, given_title, deck.cards)
   homes = cuts.choose_homes(assessment, deck, paper)
-  count = homes.max() else panic("the parent has a home")
-  company_homes = sheets.company_homes(deck.cards, homes, assessment.group.companies.size)
+  set = deck.deal(homes, assessment.group.companies.size)
+  count = set.sheets.size
   Atlas {
-    pictures: List.filled_by(count, at => paper.svg(deck.sheet(homes, at + 1), at + 1, count)),
-    index: report.index_text(assessment.group, company_homes),
+    pictures: List.filled_by(count, at => paper.svg(set.sheets[at], at + 1, count)),
+    index: report.index_text(assessment.group, set.index),
   }
 }
