@@ -19,13 +19,7 @@ pub fn extract(whole: Assessment, head: Size) -> Assessment {
   }
 
   kept = marked(in_branch(whole.group, head))
-  part = whole.only(kept, whole.group.companies[head].name)
-  prove every position, at in kept {
-    (position == part.group.parent) == (at == whole.group.parent)
-  }
-
-  prove has_same_figures(part, whole, kept)
-  part
+  whole.only(kept, whole.group.companies[head].name)
 }
 
 spec fn is_in_branch(group: Group, head: Int, at: Int) -> Bool {
@@ -78,7 +72,6 @@ fn in_branch(group: Group, head: Size) -> List<Bool> {
   var is_shown = held_from(group, head)
   is_shown[group.parent] = true
   for at, company in reverse group.companies {
-    invariant is_shown.size == group.companies.size
     invariant every upper, mark in is_shown {
       mark
         == (upper == group.parent
@@ -89,7 +82,6 @@ fn in_branch(group: Group, head: Size) -> List<Bool> {
           })
     }
 
-    prove is_shown[at] == is_in_branch(group, head, at)
     if is_shown[at] { mark_holders(company, edit is_shown) }
   }
 

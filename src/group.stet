@@ -106,7 +106,8 @@ pub fn Group.only(self, kept: [Size]) -> Group {
   })
 
   prove every position, company in companies { company.is_within_whole() } by {
-    totals_ignore_holders(company.holdings, @companies[kept[position]].holdings, kept)
+    total_ignores_holders(company.holdings, @companies[kept[position]].holdings, :shares)
+    total_ignores_holders(company.holdings, @companies[kept[position]].holdings, :votes)
   }
 
   Group { companies, parent: new_positions[@parent] else panic("the parent is kept") }
@@ -200,6 +201,7 @@ fn reordered(listed: [Company], turns: [(Int, Int)]) -> (List<Company>, List<Siz
     new_positions[at] = position
   }
 
+  // No company is left out of the order, so each one has been given a position.
   prove every at in 0..listed.size {
     new_positions[at] < order.size and order[new_positions[at]] == at
   }

@@ -69,6 +69,8 @@ proof fn any_holding_can_come_last(holdings: [Holding], at: Int, right: Right) {
 
   last = holdings[holdings.size - 1]
   others = holdings[..holdings.size - 1]
+
+  // It can come last among the others, and then change places with the last one.
   if at < others.size {
     any_holding_can_come_last(others, at, right)
     fraction.last_terms_swap(
@@ -76,15 +78,5 @@ proof fn any_holding_can_come_last(holdings: [Holding], at: Int, right: Right) {
       holdings[at].part(right).value(),
       last.part(right).value(),
     )
-  }
-}
-
-proof fn totals_ignore_holders(copies: [Holding], originals: [Holding], origins: [Size]) {
-  require are_same_holdings(copies, originals, origins)
-  claim exact_total(copies, :shares) == exact_total(originals, :shares)
-  claim exact_total(copies, :votes) == exact_total(originals, :votes)
-
-  if not copies.is_empty() {
-    totals_ignore_holders(copies[..copies.size - 1], originals[..copies.size - 1], origins)
   }
 }
