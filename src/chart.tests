@@ -354,11 +354,13 @@ test "a sheet has the chart's heading, key and stack numbers, and its own refere
     == "{key}Stack 2: 2 hotel companies, each held as shown C; D"
 }
 
-test "a chart needs no more height on a sheet" (plan: GroupPlan) {
+test "a chart that's narrow enough for a sheet needs no more height there" (plan: GroupPlan) {
   assessment = Assessment(plan.build(), fraction.of(1, 2))
   deck = sheets.Deck(stacks.fold(assessment.group))
   page = Paper(assessment, none, deck.cards).page(deck.sheet(deck.cards.map(_ => 1), 1), "")
-  expect page.size().height <= read_svg(svg(assessment, none)).size.height
+  whole = read_svg(svg(assessment, none)).size
+  expect page.size().width == max(whole.width, 1650)
+  expect whole.width > 1650 or page.size().height <= whole.height
 }
 
 test "a long stack's names run across the sheet" {
