@@ -9,6 +9,7 @@ pub fn save_sheets(folder: Path, pictures: [Text]) {
     any io.list_names(_) returned names { names.is_empty() }
   }
 
+  claim before io.list_names(listed) { identical(listed, folder) }
   claim never uses files except [files.read, io.make_folders, io.save_new, io.remove]
 
   io.make_folders(folder)
