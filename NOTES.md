@@ -61,8 +61,9 @@ None.
   for the larger ones that README.md describes.
 - A branch that fits on a sheet isn't cut. For this, a joint venture is in the branch of the holder
   with the most shares, or the first of them in the table. A holder outside the group only counts if
-  they all are.
-- A company that nobody holds is at home on the first sheet that it's drawn on.
+  they all are. The parent begins a branch of its own, even if it has holders.
+- A company that nobody holds is at home on the first sheet that it's drawn on, even if the rest of
+  its branch is on another.
 - Two sheets in a row are written as a range, as in `Continued on sheets 4-5`. After `sheet-999.svg`
   comes `sheet-1000.svg`.
 - A hidden file makes a folder not empty. A listing that's refused is reported first. If `-o` names a
