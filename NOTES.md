@@ -6,8 +6,9 @@ None.
 ## What must always hold
 1. Our stake in a company is exactly the sum, over every chain of holdings, of the shares multiplied
    along it. It's never more than the whole, and rounding only changes how it's printed.
-2. A company is shaded exactly when the votes held by the parent and the companies that it controls
-   exceed the threshold. Meeting the threshold isn't enough.
+2. A company other than the parent is controlled, and shaded, exactly when the votes held by the
+   parent and the companies that it controls exceed the threshold that applies to it: its own if it
+   has a `control:` line, and otherwise the general one. Meeting the threshold isn't enough.
 3. A circle of holdings, or shares or votes that add up to more than the whole, is refused with the
    companies' names, and nothing is drawn.
 4. Every company that's shown is on the chart once, by itself or counted in a stack, and a stack
@@ -15,20 +16,26 @@ None.
 5. A jointly owned company is below its owners and between them, wherever their holdings are drawn.
 6. Every holding has its own label, on a line that I can follow: no box covers another, no line runs
    through a box, and two holders' lines never run along each other.
-7. In a branch or on a sheet, a company's stake, votes, shading and flag are exactly those on the
-   whole chart.
+7. In a branch or on a sheet, a company's stake, votes, threshold, shading and flag are exactly
+   those on the whole chart.
 8. A branch names and counts only the parent, the chosen company, what that holds directly or
    indirectly, and the direct and indirect holders of all these.
 9. Across a set of sheets, every company shown is at home exactly once, every holding among them is
    drawn exactly once, and every reference and index entry names the right sheets.
 10. Old and new sheets never mix in a folder.
+11. Own thresholds leave no trace in the output unless a company that's shown, other than the parent,
+    has one.
 
 ## Other rules
 - A threshold below 50% is followed even where somebody else has more votes. At 30%, the group's 35%
   controls a company whose partner holds the other 65%.
-- A company is flagged when just one of its stake and its votes exceeds the threshold.
-- Hotels are identical if they have the same holders, with exactly the same shares and votes, and
-  exactly the same note. So "Wales" and "wales" make two boxes.
+- A company is flagged when just one of its stake and its votes exceeds the threshold that applies
+  to it.
+- A company's own threshold is shown even if it equals the general one, or the company is outside the
+  group. In a branch's table, these lines come after the one that counts the companies.
+- Hotels are identical if they have the same holders, with exactly the same shares and votes, exactly
+  the same note, and the same own threshold or none. So "Wales" and "wales" make two boxes, and so do
+  a hotel with its own 50% and one that follows a general 50%.
 - The invisible direction marks that come with pasted Arabic or Hebrew are refused as control
   characters.
 - The parent is drawn dark, and not in the shade of a controlled company. It may have holders of its
