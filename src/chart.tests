@@ -87,8 +87,8 @@ test "each company is drawn once, with its own figures, shading and labels" (
   plan: GroupPlan,
   twelfths: Twelfths,
 ) {
-  threshold = fraction.of(twelfths, 12)
-  assessment = Assessment(plan.build(), threshold)
+  general = fraction.of(twelfths, 12)
+  assessment = Assessment(plan.build(), general)
   all = drawn(svg(assessment, none))
   for at, company in assessment.group.companies {
     expect all.sum(each => each.names.count(name => name == company.name)) == 1
@@ -97,6 +97,7 @@ test "each company is drawn once, with its own figures, shading and labels" (
     position = all.find_where(each => each.names.has(company.name)) else panic("it was counted")
     box = all[position]
     found = assessment.interests[at]
+    threshold = company.threshold else general
     expect box.is_shaded == found.votes.exceeds(threshold)
     expect box.has_banner == (box.is_shaded != found.stake.exceeds(threshold))
     expect box.names.size == 1 or box.words.starts_with("{box.names.size} hotel companies")

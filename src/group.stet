@@ -9,11 +9,13 @@ pub data Holding { holder: Size, shares: Fraction, votes: Fraction }
 
 // `holdings` are those that others have in this company. Whatever they leave over belongs to
 // somebody who isn't listed. `is_hotel` marks a company that exists to own a single hotel.
+// `threshold` is the company's own, which replaces the general one.
 pub data Company {
   name: Text,
   note: Text = "",
   is_hotel: Bool = false,
   holdings: List<Holding> = [],
+  threshold: Fraction? = none,
 }
 
 pub type Right = shares | votes
@@ -122,6 +124,7 @@ pub spec fn Group.is_part_of(self, whole: Group, origins: [Size]) -> Bool {
         and company.name == original.name
         and company.note == original.note
         and company.is_hotel == original.is_hotel
+        and company.threshold == original.threshold
         and are_same_holdings(company.holdings, original.holdings, origins)
     }
 }
@@ -157,6 +160,7 @@ spec fn is_same_company(moved: Company, listed: Company, new_positions: [Size]) 
   moved.name == listed.name
     and moved.note == listed.note
     and moved.is_hotel == listed.is_hotel
+    and moved.threshold == listed.threshold
     and listed.holdings.all(holding => holding.holder < new_positions.size)
     and is_permutation(moved.holdings, listed.holdings.map(holding => Holding {
       ..holding,

@@ -11,7 +11,7 @@ pub data Interest { stake: Fraction, votes: Fraction, is_controlled: Bool }
 // The company that a branch was picked for, and how many companies the whole group has.
 pub data Extract { name: Text, whole_size: Size }
 
-// A group, with all that the table and the chart say about it.
+// A group, with all that the table and the chart say about it. `threshold` is the general one.
 pub type Assessment {
   pub readonly group: Group,
   pub readonly threshold: Fraction,
@@ -63,8 +63,9 @@ pub fn Assessment.standing(self, company: Size) -> Standing {
   spec is_parent = company == @group.parent
   spec votes = exact_votes(@group.companies[company].holdings, @interests[..company])
   spec stake = exact_stake(@group.companies[company].holdings, @interests[..company])
-  spec has_votes = not is_parent and votes.exceeds(@threshold.value())
-  spec has_stake = not is_parent and stake.exceeds(@threshold.value())
+  spec needed = @group.companies[company].threshold else @threshold
+  spec has_votes = not is_parent and votes.exceeds(needed.value())
+  spec has_stake = not is_parent and stake.exceeds(needed.value())
   claim result.is_shaded() == has_votes, result.is_flagged() == (has_votes != has_stake)
 
   // A box's colors and words go by its case, so each case is pinned down too.
@@ -77,15 +78,19 @@ pub fn Assessment.standing(self, company: Size) -> Standing {
   // A line is green exactly when its votes were counted.
   claim result.has_our_votes() == @interests[company].is_controlled
 
-  @interests[company].standing(company == @group.parent, @threshold)
+  // However low a threshold is, a company in which the group has no votes is never shaded.
+  claim if result.is_shaded() { votes.top > 0 }
+
+  threshold = @group.companies[company].threshold else @threshold
+  @interests[company].standing(company == @group.parent, threshold)
 }
 
 pub fn Assessment.parent_name(self) -> Str { @group.companies[@group.parent].name }
 
 // Returns the parent's interest in each of the group's companies, in the same order.
-fn interests(group: Group, threshold: Fraction) -> List<Interest> {
+fn interests(group: Group, general: Fraction) -> List<Interest> {
   claim result.size == group.companies.size
-  claim every at, interest in result { follows_rules(interest, group, at, result[..at], threshold) }
+  claim every at, interest in result { follows_rules(interest, group, at, result[..at], general) }
 
   // Nobody is told that they own more than all of a company.
   claim every interest in result { interest.stake.value().is_within_whole() }
@@ -105,7 +110,8 @@ fn interests(group: Group, threshold: Fraction) -> List<Interest> {
         exact_stake(company.holdings, found),
         exact_total(company.holdings, :shares),
       )
-      found.push(Interest { stake, votes, is_controlled: votes.exceeds(threshold) })
+      is_controlled = votes.exceeds(company.threshold else general)
+      found.push(Interest { stake, votes, is_controlled })
     }
   }
 
@@ -145,7 +151,7 @@ pub spec fn follows_rules(
   group: Group,
   at: Int,
   above: [Interest],
-  threshold: Fraction,
+  general: Fraction,
 ) -> Bool {
   company = group.companies.get(at) else return false
   if at == group.parent {
@@ -155,7 +161,7 @@ pub spec fn follows_rules(
   votes = exact_votes(company.holdings, above)
   interest.stake.value().equals(exact_stake(company.holdings, above))
     and interest.votes.value().equals(votes)
-    and interest.is_controlled == votes.exceeds(threshold.value())
+    and interest.is_controlled == votes.exceeds((company.threshold else general).value())
 }
 
 // The sum of each holding's shares times the stake in its holder.
@@ -230,7 +236,7 @@ proof fn same_holdings_give_same_figures(
 // How the parent stands toward a company, with ownership and control side by side.
 pub type Standing =
   | parent
-  | controlled            // The votes and the stake both exceed the threshold.
+  | controlled            // The votes and the stake both exceed the threshold that applies.
   | controlled_not_owned  // Only the votes do.
   | owned_not_controlled  // Only the stake does.
   | minority              // Neither does.

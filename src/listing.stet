@@ -23,6 +23,7 @@ pub type Problem =
   | repeated_setting(Keyword)
   | repeated_company(name: Text)
   | repeated_holding(holder: Text, company: Text)
+  | repeated_control(company: Text)
   | unknown_company(name: Text)
   | bad_portion(written: Text)
   | bad_threshold(written: Text)
@@ -34,6 +35,7 @@ pub table Keyword | form: Str {
   company         | "NAME [| NOTE]"
   hotel           | "NAME [| NOTE]"
   holding         | "HOLDER | COMPANY | SHARES [| VOTES]"
+  control         | "COMPANY | PORTION"
 }
 
 pub fn Problem.message(self) -> Text {
@@ -45,6 +47,7 @@ pub fn Problem.message(self) -> Text {
     :repeated_setting(keyword) => "the {keyword.name} is already given"
     :repeated_company(name) => "\"{name}\" is already listed"
     :repeated_holding(holder, company) => "\"{holder}\" already has a holding in \"{company}\""
+    :repeated_control(company) => "\"{company}\" already has a \"control:\" line"
     :unknown_company(name) => "\"{name}\" isn't listed as a company or a hotel"
     :bad_portion(written) => "\"{written}\" isn't a percentage or a fraction, such as 12.5% or 1/3"
     :bad_threshold(written) => "the threshold \"{written}\" isn't from 0% to 100%, as in 50% or 2/3"
@@ -116,6 +119,7 @@ type Reader {
   listing: Listing = Listing {},
   positions: Map<Text, Size> = Map(),
   held_pairs: Set<(Int, Int)> = Set(),
+  with_control_line: Set<Size> = Set(),
 }
 
 fn Reader.add(edit self, entry: Entry) fails Problem {
@@ -132,6 +136,7 @@ fn Reader.add(edit self, entry: Entry) fails Problem {
       @add_company(Company { name, note, is_hotel: keyword is :hotel })
     (:holding, [holder, company, both]) => @add_holding(holder, company, both, both)
     (:holding, [holder, company, shares, votes]) => @add_holding(holder, company, shares, votes)
+    (:control, [company, written]) => @add_control(company, written)
     else => fail Problem.malformed(keyword)
   }
 }
@@ -160,6 +165,12 @@ fn Reader.add_holding(edit self, holder: Str, company: Str, shares: Str, votes: 
   // Adding them up would let a line that was pasted twice double a stake.
   if not @held_pairs.add((holding.holder, held)) { fail Problem.repeated_holding(holder, company) }
   @listing.companies[held].holdings.push(holding)
+}
+
+fn Reader.add_control(edit self, company: Str, written: Str) fails Problem {
+  at = @position(company)
+  if not @with_control_line.add(at) { fail Problem.repeated_control(company) }
+  @listing.companies[at].threshold = parse_threshold(written)
 }
 
 fn Reader.position(self, name: Str) -> Size fails Problem {

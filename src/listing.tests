@@ -81,8 +81,43 @@ test "every mistake is reported, in the order of the lines" {
     `10: expected "holding: HOLDER | COMPANY | SHARES [| VOTES]"`,
     `11: the threshold "101%" isn't from 0% to 100%, as in 50% or 2/3`,
     `13: the parent is already given`,
-    `14: expected one of title: parent: threshold: company: hotel: holding:`,
+    `14: expected one of title: parent: threshold: company: hotel: holding: control:`,
     `15: there's a control character in this line`,
+  ]
+}
+
+test "a control line gives one company its own threshold, from above or below its line" {
+  listing =
+    parse("Control: inn  LTD | 2/6\nhotel: Inn Ltd\ncompany: A\ncompany: B\ncontrol: B|100%")
+  expect listing.companies.map(company => company.threshold) == [of(1, 3), none, of(1, 1)]
+  expect listing.threshold is none
+}
+
+test "every mistaken control line is reported" {
+  text = """
+    company: A
+    company: B
+    hotel: C
+    control: Nobody | 75%
+    control: A | 75%
+    control: a | 75%
+    control: B | 75
+    control: B | 75%
+    control: C | 100.01%
+    control: C
+    control: C |
+    control: C | 60% | 75%
+    """
+
+  expect mistakes(text) == [
+    `4: "Nobody" isn't listed as a company or a hotel`,
+    `6: "a" already has a "control:" line`,
+    `7: the threshold "75" isn't from 0% to 100%, as in 50% or 2/3`,
+    `8: "B" already has a "control:" line`,
+    `9: the threshold "100.01%" isn't from 0% to 100%, as in 50% or 2/3`,
+    `10: expected "control: COMPANY | PORTION"`,
+    `11: expected "control: COMPANY | PORTION"`,
+    `12: expected "control: COMPANY | PORTION"`,
   ]
 }
 
@@ -103,6 +138,11 @@ test "any group that's written out reads back, wherever its holdings are" (
   }
 
   for company in group.companies {
+    if company.threshold is some(own) {
+      line = "control: {company.name.lower_ascii()} | {percent.exact_text(own)}"
+      lines.insert(rng.below(lines.size + 1), line)
+    }
+
     for holding in company.holdings {
       holder = group.companies[holding.holder].name.lower_ascii()
       (shares, votes) = (percent.exact_text(holding.shares), percent.exact_text(holding.votes))

@@ -54,7 +54,8 @@ pub fn expect_only_control_shaded(assessment: Assessment, seen: Picture) {
       at = assessment.group.companies.find_where(company => company.name == name)
         else panic("a box names a listed company")
       is_parent = at == assessment.group.parent
-      is_controlled = assessment.interests[at].votes.exceeds(assessment.threshold)
+      threshold = assessment.group.companies[at].threshold else assessment.threshold
+      is_controlled = assessment.interests[at].votes.exceeds(threshold)
       expect is_washed(box, seen) == (is_parent or is_controlled)
       expect box.fill
         == if is_parent {

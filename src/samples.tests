@@ -1,6 +1,6 @@
 // Builds groups for the tests of several modules.
 import random
-import ./fraction
+import ./fraction { Fraction }
 import ./group { Company, Group, Holding }
 import ./interest { Assessment }
 import ./listing
@@ -10,8 +10,15 @@ pub type Twelfths = u8 where it <= 12
 // `holder` picks one of the earlier companies.
 pub data HoldingPlan { holder: u8, shares: Twelfths, votes: Twelfths }
 
-// `twins` is how many hotel companies follow this one with the same holdings.
-pub data CompanyPlan { holdings: List<HoldingPlan>, is_hotel: Bool, is_abroad: Bool, twins: Twins }
+// `twins` is how many hotel companies follow this one with the same holdings. Only the first twin
+// shares its own `threshold`, so that a second one differs in nothing else.
+pub data CompanyPlan {
+  holdings: List<HoldingPlan>,
+  is_hotel: Bool,
+  is_abroad: Bool,
+  twins: Twins,
+  threshold: Twelfths? = none,
+}
 
 pub type Twins = u8 where it <= 2
 
@@ -25,7 +32,8 @@ pub fn GroupPlan.build(self) -> Group {
     note = if plan.is_abroad { "Abroad" } else { "" }
     for twin in 0..=plan.twins {
       is_hotel = plan.is_hotel or twin > 0
-      companies.push(Company { name: "C{companies.size}", note, is_hotel, holdings })
+      threshold = if twin < 2 { plan.threshold.map(top => fraction.of(top, 12)) } else { none }
+      companies.push(Company { name: "C{companies.size}", note, is_hotel, holdings, threshold })
     }
   }
 
@@ -97,6 +105,13 @@ pub fn group_of(size: Size, holdings: [(Size, Size, u64, u64)]) -> Group {
   }
 
   Group(companies, 0) catch _ { panic("a sample is valid") }
+}
+
+// Returns the group with an own threshold for the company at `at`.
+pub fn with_threshold(group: Group, at: Size, threshold: Fraction) -> Group {
+  var companies = copy group.companies
+  companies[at].threshold = threshold
+  Group(companies, group.parent) catch _ { panic("the holdings are the same") }
 }
 
 // Assesses a listing at 50%. If it names no parent, that's its first company.

@@ -1,5 +1,6 @@
 // Folds identical single-hotel subsidiaries into stacks, to get the boxes that the chart draws.
-import ./group { Group, Holding }
+import ./fraction { Fraction }
+import ./group { Company, Group, Holding }
 import ./interest { Assessment }
 
 // One box of the chart. `members` are positions in the group, and a stack has more than one.
@@ -80,6 +81,13 @@ spec fn Card.has_holdings(self, group: Group, above: [Card]) -> Bool {
   }
 }
 
+// All that the hotels of a stack have to have in common.
+type Likeness { note: Text, holdings: List<Holding>, threshold: Fraction? }
+
+fn Likeness.new(company: Company) -> Likeness {
+  Likeness { note: company.note, holdings: company.holdings, threshold: company.threshold }
+}
+
 // For each company, returns the first one of its stack, which is itself if it stands alone.
 fn first_twins(group: Group) -> List<Size> {
   claim result.size == group.companies.size
@@ -94,25 +102,23 @@ fn first_twins(group: Group) -> List<Size> {
   }
 
   holders = holders_in(group)
-  var firsts = List<Size>(), first_like = Map<(Text, List<Holding>), Size>()
+  var firsts = List<Size>(), first_like = Map<Likeness, Size>()
   for at, company in group.companies {
     invariant firsts.size == at
     invariant every key, first in first_like {
       first < at
         and firsts[first] == first
         and is_lone_hotel(group, first)
-        and key == (group.companies[first].note, group.companies[first].holdings)
+        and key == Likeness(group.companies[first])
     }
 
     invariant every earlier in 0..at {
-      if are_twins(group, earlier, earlier) {
-        first_like.has((group.companies[earlier].note, group.companies[earlier].holdings))
-      }
+      if are_twins(group, earlier, earlier) { first_like.has(Likeness(group.companies[earlier])) }
     }
 
     is_subsidiary = at != group.parent and not company.holdings.is_empty()
     if company.is_hotel and is_subsidiary and not holders.has(at) {
-      firsts.push(first_like.get_or_insert((company.note, company.holdings), at))
+      firsts.push(first_like.get_or_insert(Likeness(company), at))
     } else {
       firsts.push(at)
     }
@@ -145,6 +151,7 @@ spec fn are_twins(group: Group, first: Int, second: Int) -> Bool {
     and not group.companies[first].holdings.is_empty()
     and group.companies[first].note == group.companies[second].note
     and group.companies[first].holdings == group.companies[second].holdings
+    and group.companies[first].threshold == group.companies[second].threshold
 }
 
 spec fn is_lone_hotel(group: Group, at: Int) -> Bool {

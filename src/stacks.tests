@@ -19,6 +19,10 @@ test "hotels fold when their holdings are equal, however those are written" {
     == ["P", "Q", "A+B"]
 }
 
+test "hotels with the same own threshold still fold" {
+  expect boxes("{hotels}{both_held}control: A | 75%\ncontrol: B | 3/4") == ["P", "Q", "A+B"]
+}
+
 test "any difference keeps hotels apart" {
   lines = each(
     "{hotels}holding: P | A | 50%\nholding: Q | B | 50%",
@@ -28,6 +32,8 @@ test "any difference keeps hotels apart" {
     "hotel: A | Wales\nhotel: B | Spain\n{both_held}",
     "hotel: A\ncompany: B\n{both_held}",
     "{hotels}{both_held}parent: B",
+    "{hotels}{both_held}control: B | 50%",
+    "{hotels}{both_held}control: A | 75%\ncontrol: B | 75.001%",
     "{hotels}",
   )
   expect boxes(lines) == ["P", "Q", "A", "B"]
@@ -53,6 +59,7 @@ test "every company is in one box, which has its holdings and its figures" (plan
 
     for member in card.members {
       expect group.companies[member].holdings == drawn
+      expect group.companies[member].threshold == group.companies[card.members[0]].threshold
       expect interests[member] == interests[card.members[0]]
     }
   }
