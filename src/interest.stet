@@ -85,6 +85,23 @@ pub fn Assessment.standing(self, company: Size) -> Standing {
   @interests[company].standing(company == @group.parent, threshold)
 }
 
+// Returns the threshold to show with a company, if it has its own. The parent's has no effect.
+pub fn Assessment.own_threshold(self, company: Size) -> Fraction? {
+  require company < @interests.size
+  claim result == if company == @group.parent { none } else { @group.companies[company].threshold }
+
+  // A reader who holds the figures up to the threshold that's shown is never misled.
+  spec shown = (result else @threshold).value()
+  spec has_votes = @interests[company].votes.value().exceeds(shown)
+  spec has_stake = @interests[company].stake.value().exceeds(shown)
+  claim if company != @group.parent {
+    @standing(company).is_shaded() == has_votes
+      and @standing(company).is_flagged() == (has_votes != has_stake)
+  }
+
+  if company == @group.parent { none } else { @group.companies[company].threshold }
+}
+
 pub fn Assessment.parent_name(self) -> Str { @group.companies[@group.parent].name }
 
 // Returns the parent's interest in each of the group's companies, in the same order.

@@ -269,6 +269,147 @@ test "an unlisted branch exits with 2, and a flaw outside the branch with 1" wit
   })
 }
 
+test "a venture with a higher threshold of its own isn't controlled, nor are its hotels"
+    with scenarios {
+  expected = """
+    A company is controlled when Seaside plc and the companies that it controls hold more than 50% of its votes.
+    For Bay Venture Ltd, control needs more than 75%.
+
+    Company          Standing                Stake    Votes  Exact stake  Exact votes
+    Founders Trust   Outside the group          0%       0%  0            0
+    Seaside plc      Parent
+    North Ltd        Controlled               100%     100%  1            1
+    South Ltd        Controlled                60%      60%  3/5          3/5
+    Harbour GP       Outside the group          0%       0%  0            0
+    Harbour Fund LP  Outside the group          0%       0%  0            0
+    Bay Venture Ltd  Not controlled            45%  ≈58.33%  9/20         7/12
+    Bay One Ltd      Not controlled            45%       0%  9/20         0
+    Bay Two Ltd      Not controlled            45%       0%  9/20         0
+    Moor Hotel Ltd   Controlled               100%     100%  1            1
+    Pier Hotel Ltd   High stake, no control    54%      40%  27/50        2/5
+    Rival Hotel Ltd  Outside the group          0%       0%  0            0
+
+    """
+
+  text = seaside + "control: Bay Venture Ltd | 75%\n"
+  with_tool(() => {
+    expect run_command("table -", input: text) == CommandResult { stdout: expected }
+  })
+}
+
+test "own thresholds are in the rows' order, with names as listed" with scenarios {
+  expected = """
+    A company is controlled when Seaside plc and the companies that it controls hold more than 50% of its votes.
+    For South Ltd, control needs more than 60%.
+    For Pier Hotel Ltd, control needs more than 1/3.
+
+    Company          Standing                Stake  Votes  Exact stake  Exact votes
+    Founders Trust   Outside the group          0%     0%  0            0
+    Seaside plc      Parent
+    North Ltd        Controlled               100%   100%  1            1
+    South Ltd        Not controlled            60%    60%  3/5          3/5
+    Harbour GP       Outside the group          0%     0%  0            0
+    Harbour Fund LP  Outside the group          0%     0%  0            0
+    Bay Venture Ltd  Not controlled            45%    25%  9/20         1/4
+    Bay One Ltd      Not controlled            45%     0%  9/20         0
+    Bay Two Ltd      Not controlled            45%     0%  9/20         0
+    Moor Hotel Ltd   Controlled               100%   100%  1            1
+    Pier Hotel Ltd   High stake, no control    54%     0%  27/50        0
+    Rival Hotel Ltd  Outside the group          0%     0%  0            0
+
+    """
+
+  text = "control: pier  HOTEL ltd | 2/6\n{seaside}control: South Ltd | 3/5\n"
+  with_tool(() => {
+    expect run_command("table -", input: text) == CommandResult { stdout: expected }
+  })
+}
+
+test "--threshold replaces only the general threshold" with scenarios {
+  expected = """
+    A company is controlled when Seaside plc and the companies that it controls hold more than 2/3 of its votes.
+    For South Ltd, control needs more than 50%.
+    For Pier Hotel Ltd, control needs more than 1/3.
+
+    Company          Standing           Stake    Votes  Exact stake  Exact votes
+    Founders Trust   Outside the group     0%       0%  0            0
+    Seaside plc      Parent
+    North Ltd        Controlled          100%     100%  1            1
+    South Ltd        Controlled           60%      60%  3/5          3/5
+    Harbour GP       Outside the group     0%       0%  0            0
+    Harbour Fund LP  Outside the group     0%       0%  0            0
+    Bay Venture Ltd  Not controlled       45%  ≈58.33%  9/20         7/12
+    Bay One Ltd      Not controlled       45%       0%  9/20         0
+    Bay Two Ltd      Not controlled       45%       0%  9/20         0
+    Moor Hotel Ltd   Controlled          100%     100%  1            1
+    Pier Hotel Ltd   Controlled           54%      40%  27/50        2/5
+    Rival Hotel Ltd  Outside the group     0%       0%  0            0
+
+    """
+
+  text = seaside + "control: South Ltd | 50%\ncontrol: Pier Hotel Ltd | 1/3\n"
+  with_tool(() => {
+    expect run_command("table - --threshold 2/3", input: text) == CommandResult { stdout: expected }
+  })
+}
+
+test "the parent's own threshold isn't shown, whichever company that is" with scenarios {
+  expected = """
+    A company is controlled when South Ltd and the companies that it controls hold more than 50% of its votes.
+    For Pier Hotel Ltd, control needs more than 90%.
+
+    Company          Standing             Stake    Votes  Exact stake  Exact votes
+    Founders Trust   Outside the group       0%       0%  0            0
+    Seaside plc      Outside the group       0%       0%  0            0
+    North Ltd        Outside the group       0%       0%  0            0
+    South Ltd        Parent
+    Harbour GP       Outside the group       0%       0%  0            0
+    Harbour Fund LP  Outside the group       0%       0%  0            0
+    Bay Venture Ltd  Not controlled     ≈33.33%  ≈33.33%  1/3          1/3
+    Bay One Ltd      Not controlled     ≈33.33%       0%  1/3          0
+    Bay Two Ltd      Not controlled     ≈33.33%       0%  1/3          0
+    Moor Hotel Ltd   Outside the group       0%       0%  0            0
+    Pier Hotel Ltd   Not controlled         90%      40%  9/10         2/5
+    Rival Hotel Ltd  Outside the group       0%       0%  0            0
+
+    """
+
+  text = seaside + "control: South Ltd | 100%\ncontrol: Pier Hotel Ltd | 90%\n"
+  with_tool(() => {
+    expect run_command("table - --parent 'South Ltd'", input: text)
+      == CommandResult { stdout: expected }
+  })
+}
+
+test "a mistaken control line exits with 1, even for the parent" with scenarios {
+  name = each("North Ltd", "Seaside plc")
+  line = "control: {name} | 75%\n"
+  with_tool(() => {
+    expect run_command("table -", input: seaside + "control: West Ltd | 75%\n")
+      == refusal(1, [`line 28: "West Ltd" isn't listed as a company or a hotel`])
+    expect run_command("table -", input: seaside + line + line)
+      == refusal(1, ["line 29: \"{name}\" already has a \"control:\" line"])
+    expect run_command("table -", input: seaside + "control: {name} | 101%\n")
+      == refusal(1, [`line 28: the threshold "101%" isn't from 0% to 100%, as in 50% or 2/3`])
+    expect run_command("table -", input: seaside.replace("threshold: 50%\n", line))
+      == refusal(1, [`no threshold: add a "threshold:" line, or pass --threshold`])
+  })
+}
+
+test "a branch's table has its own companies' thresholds, below the count" with scenarios {
+  text = seaside
+    + "control: Bay Venture Ltd | 75%\ncontrol: Harbour GP | 33.333%\n"
+    + "control: Pier Hotel Ltd | 1/3\n"
+  with_tool(() => {
+    expect run_command("table - --branch 'North Ltd'", input: text).stdout.lines()[1..5] == [
+      "Extract for North Ltd: 10 of 12 companies.",
+      "For Harbour GP, control needs more than 33333/100000.",
+      "For Bay Venture Ltd, control needs more than 75%.",
+      "",
+    ]
+  })
+}
+
 fn files_in_pack() -> List<Text> {
   main_host().edit_disk(disk => disk.files.keys()).filter(name => name.contains("pack")).sorted()
 }

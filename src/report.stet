@@ -6,9 +6,13 @@ import ./interest { Assessment }
 import ./percent
 
 pub fn table_text(assessment: Assessment) -> Text {
-  var rows = List<List<Text>>()
+  var sentences = preamble(assessment), rows = List<List<Text>>()
   rows.push(["Company", "Standing", "Stake", "Votes", "Exact stake", "Exact votes"])
   for at, company in assessment.group.companies {
+    if assessment.own_threshold(at) is some(own) {
+      sentences.push("For {company.name}, control needs more than {percent.exact_text(own)}.")
+    }
+
     found = assessment.interests[at]
     var row: List<Text> = [company.name, interest.describe(assessment.standing(at))]
     if at != assessment.group.parent {
@@ -20,7 +24,7 @@ pub fn table_text(assessment: Assessment) -> Text {
   }
 
   columns = unicode.format_table(rows, [:left, :left, :right, :right])
-  "{preamble(assessment).join("\n")}\n\n{columns}"
+  "{sentences.join("\n")}\n\n{columns}"
 }
 
 // `homes` has the number of each company's sheet.
