@@ -57,6 +57,7 @@ fn checked_homes(assessment: Assessment) -> Map<Text, Int> {
   picture_checks.expect_lines_match_holdings(assessment, pictures)
   for at, seen in pictures {
     picture_checks.expect_only_control_shaded(assessment, seen)
+    picture_checks.expect_own_thresholds_shown(assessment, seen)
     picture_checks.expect_readable(seen)
     picture_checks.expect_listed_order(assessment.group, seen)
     expect_boxes_as_on_chart(seen, whole)
@@ -130,6 +131,17 @@ test "any group's sheets keep the rules" (plan: GroupPlan, twelfths: Twelfths) {
 
 test "so do a crowded group's, and those of its branch, wherever the parent is" {
   plan = GroupPlan { ..samples.crowded_plan(each(0..6)), parent: each(0, 5) }
+  whole = Assessment(plan.build(), fraction.of(1, 2))
+  expect sheet_count(checked_homes(whole)) > 1
+  _ = checked_homes(branch.extract(whole, 1))
+}
+
+test "so do those of a crowded group with own thresholds, and of its branch" {
+  var plan = samples.crowded_plan(each(0..4))
+  for at, edit company in plan.others {
+    if at % 3 == 0 { company.threshold = Twelfths(at % 13) }
+  }
+
   whole = Assessment(plan.build(), fraction.of(1, 2))
   expect sheet_count(checked_homes(whole)) > 1
   _ = checked_homes(branch.extract(whole, 1))

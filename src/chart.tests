@@ -5,7 +5,7 @@ import ./percent
 import ./picture { Picture, contents, read_svg }
 import ./picture_checks {
   expect_lines_match_holdings, expect_listed_order, expect_only_control_shaded, expect_readable,
-  is_washed, traced,
+  expect_own_thresholds_shown, is_washed, traced,
 }
 import ./samples { GroupPlan, Twelfths }
 
@@ -74,6 +74,60 @@ test "the legend explains the kinds of box that appear, and names each stack's c
     "Stack 1: 2 hotel companies, each held as shown | A; C | "
       + "Stack 2: 2 hotel companies, each held as shown | B; D"
   )
+}
+
+test "a box gives its own threshold, and the key says that it replaces the general one" {
+  source = chart_of("""
+    company: Top
+    company: Partner
+    company: Venture | Jersey
+    hotel: A
+    hotel: B
+    hotel: C
+    holding: Top | Venture | 80% | 60%
+    holding: Partner | Venture | 20% | 40%
+    holding: Top | A | 40%
+    holding: Top | B | 40%
+    holding: Top | C | 40%
+    control: Top | 90%
+    control: Partner | 50%
+    control: Venture | 3/4
+    control: A | 1/3
+    control: C | 2/6
+    """)
+
+  seen = read_svg(source)
+  expect seen.boxes.map(box => (box.words[..], box.fill == faces.control_fill)) == [
+    ("Top | Parent", false),
+    ("Partner | Control above 50% | Outside the group", false),
+    (
+      "Venture | Jersey | Control above 75% | Stake 80% | Votes 60% | High stake, no control",
+      false,
+    ),
+    ("2 hotel companies | Stack 1 | Control above 1/3 | Stake 40% | Votes 40%", true),
+    ("B | Stake 40% | Votes 40%", false),
+  ]
+
+  expect contents(source, "text")[1..3] == [
+    "A company is controlled when Top and the companies that it controls hold more than 50% of its votes.",
+    "Top",
+  ]
+  expect seen.legend.lines.join(" ").contains(
+    "Own threshold A box&#39;s own threshold replaces the general 50%, for its votes and its stake."
+  )
+}
+
+test "each box has its own threshold and no other" (plan: GroupPlan, twelfths: Twelfths) {
+  assessment = Assessment(plan.build(), fraction.of(twelfths, 12))
+  expect_own_thresholds_shown(assessment, read_svg(svg(assessment, none)))
+}
+
+test "a very long own threshold is printed in full, inside its box" {
+  long = "{"1".repeat(40)}/1{"0".repeat(40)}"
+  seen =
+    read_svg(chart_of("company: A\ncompany: B\nholding: A | B | 5% | 60%\ncontrol: B | {long}"))
+  expect_readable(seen)
+  expect seen.boxes[1].words.replace(" | ", "").contains(long)
 }
 
 test "a name can't add markup" {

@@ -25,12 +25,14 @@ const sheet_step = 4  // How far each sheet of a stack shows behind the one in f
 pub const least_area = box_width * (Style.name.line_height + 2 * padding + figures_height)
 
 // A stack's number leads to its list of names below the chart. `reference` leads to other sheets.
+// `threshold` is empty unless the company has its own.
 pub data Face {
   standing: Standing,
   stack_number: Int?,
   names: List<Text>,
   heading: List<Text>,
   note: List<Text>,
+  threshold: List<Text>,
   reference: List<Text> = [],
   stake: Text,
   votes: Text,
@@ -56,12 +58,14 @@ fn Face.new(card: Card, stack_number: Int?, assessment: Assessment) -> Face {
     note = if note.is_empty() { "Stack {number}" } else { "{note} · Stack {number}" }
   }
 
+  threshold = assessment.own_threshold(first).map(own => "Control above {percent.exact_text(own)}")
   Face {
     standing: assessment.standing(first),
     stack_number,
     names: card.members.map(member => assessment.group.companies[member].name),
     heading: Style.name.wrap(heading, box_width - 2 * padding),
     note: Style.small.wrap(note, box_width - 2 * padding),
+    threshold: Style.figure.wrap(threshold else "", box_width - 2 * padding),
     stake: percent.text(assessment.interests[first].stake),
     votes: percent.text(assessment.interests[first].votes),
   }
@@ -78,7 +82,7 @@ pub fn Face.size(self) -> Extent {
 fn Face.words_height(self) -> Int {
   @heading.size * Style.name.line_height
     + @note.size * Style.small.line_height
-    + @reference.size * Style.figure.line_height
+    + (@threshold.size + @reference.size) * Style.figure.line_height
 }
 
 fn Face.footer_height(self) -> Int {
@@ -106,6 +110,11 @@ pub fn Face.draw(self, frame: Rect) -> Html {
   for line in @note {
     parts.push(Style.small.draw(line, center, y, soft, :middle))
     y += Style.small.line_height
+  }
+
+  for line in @threshold {
+    parts.push(Style.figure.draw(line, center, y, strong, :middle))
+    y += Style.figure.line_height
   }
 
   for line in @reference {

@@ -88,6 +88,11 @@ fn meanings(assessment: Assessment, all_faces: [Face], width: Int) -> List<Entry
     entries.push(Entry(interest.describe(standing), words, width, standing))
   }
 
+  if all_faces.any(face => not face.threshold.is_empty()) {
+    words = "A box's own threshold replaces the general {threshold}, for its votes and its stake."
+    entries.push(Entry("Own threshold", words, width))
+  }
+
   stake = "What {parent} owns: the shares multiplied along each chain, and added up."
   votes = "The combined votes of {parent} and the companies that it controls."
   lines = "Each holding runs down from its holder, and is green if its votes count as the group's. "

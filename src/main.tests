@@ -410,6 +410,21 @@ test "a branch's table has its own companies' thresholds, below the count" with 
   })
 }
 
+test "a control line for the parent, or outside the branch, leaves no trace" with scenarios {
+  options = "--branch 'Moor Hotel Ltd'"
+  text = seaside + "control: Seaside plc | 100%\ncontrol: Bay Venture Ltd | 75%\n"
+  with_tool(() => {
+    for command in ["chart", "table"] {
+      expect run_command("{command} - {options}", input: text)
+        == run_command("{command} - {options}", input: seaside)
+    }
+
+    expect run_command("sheets - {options} -o with", input: text).exit_code == 0
+    expect run_command("sheets - {options} -o without", input: seaside).exit_code == 0
+    expect read_file("with/sheet-001.svg") == read_file("without/sheet-001.svg")
+  })
+}
+
 fn files_in_pack() -> List<Text> {
   main_host().edit_disk(disk => disk.files.keys()).filter(name => name.contains("pack")).sorted()
 }

@@ -77,6 +77,23 @@ pub fn expect_only_control_shaded(assessment: Assessment, seen: Picture) {
       .map(link => link.stroke.corners)
 }
 
+// A box gives the own threshold of each company in it, and the key explains them if there are any.
+pub fn expect_own_thresholds_shown(assessment: Assessment, seen: Picture) {
+  var owns = Map<Text, Text>()
+  for at, company in assessment.group.companies {
+    if at != assessment.group.parent and company.threshold is some(own) {
+      owns[company.name] = "Control above {percent.exact_text(own)}"
+    }
+  }
+
+  for box in seen.boxes {
+    shown = box.words.split_text(" | ").filter(line => line.starts_with("Control above")).join("+")
+    expect box.names.all(name => shown == (owns.get(name) else ""))
+  }
+
+  expect seen.legend.lines.has("Own threshold") == not owns.is_empty()
+}
+
 // These have the sizes that real names and figures give them, which the layout's own tests don't.
 pub fn expect_readable(seen: Picture) {
   var boxes = seen.boxes.map(box => layout.Placed { frame: box.frame, lines: [] })
