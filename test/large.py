@@ -34,8 +34,14 @@ def ladder(rungs):
     return group
 
 
-def run(command, group, *options):
+def own_thresholds(group):
+    """Gives every fifth company its own, starting with the parent. Some are met exactly."""
+    return {at: Fraction(at % 7, 7) for at in range(0, len(group), 5)}
+
+
+def run(command, group, owns, *options):
     lines = ["parent: C0", "threshold: 50%"]
+    lines += [f"control: C{at} | {own.numerator}/{own.denominator}" for at, own in owns.items()]
     for at, holdings in enumerate(group):
         lines.append(f"hotel: C{at}")
         for holder, *parts in holdings:
@@ -62,9 +68,9 @@ def sheets_named(reference):
     return [number for first, last in runs for number in range(int(first), int(last or first) + 1)]
 
 
-def check_sheets(group, chart):
+def check_sheets(group, owns, chart):
     folder = tempfile.mkdtemp(dir=".")
-    index = [line.split() for line in run("sheets", group, "-o", folder).splitlines()[1:]]
+    index = [line.split() for line in run("sheets", group, owns, "-o", folder).splitlines()[1:]]
     homes = {name: int(number) for name, number in index}
     held_on = {name: set() for name in homes}
     for at, holdings in enumerate(group):
@@ -89,34 +95,52 @@ def check_sheets(group, chart):
     assert len(index) == len(group) and sorted(at_home) == sorted(homes.items())
 
 
-def check(group):
+def read_table(text):
+    sentences, columns = text.split("\n\n")
+    return sentences.splitlines(), [re.split("  +", line) for line in columns.splitlines()[1:]]
+
+
+def check(group, owns):
+    written = {f"C{at}": str(own) if own else "0%" for at, own in owns.items() if at != 0}
+
+    def own_lines(rows):
+        names = [row[0] for row in rows if row[0] in written]
+        return [f"For {name}, control needs more than {written[name]}." for name in names]
+
     @cache
     def stake(at):
         return 1 if at == 0 else sum(stake(holder) * shares for holder, shares, _ in group[at])
 
     @cache
     def votes(at):
-        return 1 if at == 0 else sum(part for holder, _, part in group[at] if votes(holder) > HALF)
+        return sum(part for holder, _, part in group[at] if is_ours(holder))
+
+    def is_ours(at):
+        return at == 0 or votes(at) > owns.get(at, HALF)
 
     expected = {f"C{at}": [str(stake(at)), str(votes(at))] for at in range(1, len(group))}
-    rows = [re.split("  +", line) for line in run("table", group).splitlines()[3:]]
+    sentences, rows = read_table(run("table", group, owns))
+    assert sentences[1:] == own_lines(rows)
     assert {row[0]: row[4:] for row in rows if row[1] != "Parent"} == expected
 
-    extract = run("table", group, "--branch", "C2").splitlines()[4:]
-    branch_rows = [re.split("  +", line) for line in extract]
+    sentences, branch_rows = read_table(run("table", group, owns, "--branch", "C2"))
+    assert sentences[2:] == own_lines(branch_rows)
     shown = {row[0] for row in branch_rows}
     assert len(shown) > 100 and branch_rows == [row for row in rows if row[0] in shown]
 
-    chart = xml.fromstring(run("chart", group))
+    chart = xml.fromstring(run("chart", group, owns))
     drawn, shaded = [], set()
-    for names, (standing, _), _ in boxes(chart):
+    for names, (standing, words), _ in boxes(chart):
         drawn += names
+        own = re.search(r"Control above (\S+)", words)
+        assert {written.get(name) for name in names} == {own and own[1]}
         if standing.startswith("controlled"):
             shaded.update(names)
     assert sorted(drawn) == sorted(f"C{at}" for at in range(len(group)))
-    assert shaded == {f"C{at}" for at in range(1, len(group)) if votes(at) > HALF}
-    check_sheets(group, chart)
+    assert shaded == {f"C{at}" for at in range(1, len(group)) if is_ours(at)}
+    check_sheets(group, owns, chart)
 
 
-check(wide_group(3000))
-check(ladder(200))
+for sample in wide_group(3000), ladder(200):
+    check(sample, {})
+    check(sample, own_thresholds(sample))
