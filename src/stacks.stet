@@ -161,7 +161,7 @@ spec fn is_lone_hotel(group: Group, at: Int) -> Bool {
   }
 }
 
-// A stack shows the figures and the shading of its first company, which are right for the rest.
+// A stack shows its first company's figures, threshold and shading, which are right for the rest.
 pub proof fn stack_hides_no_figure(assessment: Assessment, card: Card, member: Size) {
   require card.has_only_twins(assessment.group), card.members.has(member)
   require member < assessment.interests.size
@@ -171,6 +171,7 @@ pub proof fn stack_hides_no_figure(assessment: Assessment, card: Card, member: S
   claim shown.stake.value().equals(hidden.stake.value())
   claim shown.votes.value().equals(hidden.votes.value())
   claim assessment.standing(card.members[0]) == assessment.standing(member)
+  claim assessment.own_threshold(card.members[0]) == assessment.own_threshold(member)
 
   first = card.members[0]
   holdings = assessment.group.companies[first].holdings
