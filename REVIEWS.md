@@ -87,3 +87,76 @@ both of these slips. The tests catch both, so README.md now calls those parts on
 - "No index follows a failure to save the set": `save_sheets` returns in place of `fail e`.
 - "Two companies share a box exactly when" they're alike: `Company.renumbered` leaves the holdings
   unsorted, which parts two hotels whose holdings are listed in different orders.
+
+## 2027-01-07, at 1918ea5: a second review
+
+This looked where the one above didn't. It found three more small bugs: two in where sheets are cut,
+and one in a refusal. I saw no wrong figure, lost data or panic. The two bugs above are still open.
+
+### Bugs
+
+The listings below are made with these shell functions:
+
+    top() { echo "parent: Top"; echo "threshold: 50%"; echo "company: Top"; }
+    sub() { echo "company: $2"; echo "holding: $1 | $2 | ${3:-100%}"; }
+
+**3. A company gets a sheet larger than A3, though it fits on A3 with its holders.**
+
+    { top; for n in A B C D E F G; do sub Top $n; echo "holding: $n | Services | 10%"; done
+      sub Top Other; sub Top Services 30%; } > tmp/wide.txt
+    tmp/main sheets tmp/wide.txt -o tmp/wide
+
+- Right: every sheet is 1650 by 1170. README.md allows a larger one only for "a box that can't fit
+  even alone with its holders". With `--branch Services`, the program draws just Services and its
+  eight holders on one A3 sheet. With `company: Other` listed last, the whole group takes two.
+- Seen: three sheets, and Services is on the third, which is 1776 pixels wide. There's no warning.
+
+**4. A branch that fits on a sheet is cut, when it shares a venture with another branch.**
+
+    { top; sub Top UK; sub Top Asia; sub Asia Japan; sub Asia Siam
+      sub UK Bath; sub UK Leeds; sub UK York; sub UK Ely; sub UK Venture 60%
+      sub UK Hull; sub UK Dover; echo "holding: Siam | Venture | 40%"; } > tmp/cut.txt
+    tmp/main sheets tmp/cut.txt -o tmp/cut
+
+- Right: UK and its seven companies have one home. README.md says "A branch that fits on a sheet is
+  kept together". With `--branch UK`, they all fit on one A3 sheet, along with Top, Asia and Siam.
+- Seen: Dover alone is at home on sheet 2, while Japan, from the other branch, is on sheet 1. A branch
+  that fits was cut in 12 of 1,500 random groups.
+
+**5. A refusal leaves out a repeated line, if the first one has a mistake of its own.**
+
+    { top; sub Top Bath 60; echo "holding: Top | Bath | 40%"; } | tmp/main table -
+
+- Right: it lists line 5, which has no `%`, and line 6, a second holding between the same two
+  companies. NOTES.md says "A refusal lists every mistaken line."
+- Seen: only line 5. Line 6 is refused on the next run, once line 5 is mended. `threshold: 50`
+  followed by `threshold: 50%` also gets just the first line listed.
+
+### For the owner to decide
+
+- **A second `--branch` silently replaces the first.** Somebody who names two branches for a lender
+  gets only the last, with exit code 0. The heading does name the one that's shown.
+- **A zero-width space makes a second company that looks the same.** `hotel: C`, and the same with
+  U+200B after it, are both accepted. Each can be held at 60%, and the table has two rows that read
+  alike. Without that character, the repeat is refused.
+- **A long word is broken at any letter, with no hyphen.** A box reads `Grundstücksverwaltungsg` /
+  `esellschaft`, or `Saint-Jean-Cap-Ferrat-Cô` / `te-d’Azur`, though that has hyphens to break at.
+- **Chromium prints a blank page after a sheet.** I printed a copy to PDF, with a style added to ask
+  for A3 landscape, and the default margins. All the text was on the first page.
+
+### What I tried
+
+- 1,500 random groups, with partners and shared ventures. For each branch of under 30 companies that
+  was cut, I asked whether `sheets --branch` puts it on one sheet.
+- The promised sheet counts, 300 times each with shuffled lines, notes, flags and own thresholds. 100
+  subsidiaries took at most 15 sheets. The three regions took at most 18, and no country's five were
+  parted.
+- 3,000 random listings with CR LF, of which half had circles or totals above the whole, some by only
+  1/10^30. Python agreed with every exit code and total, and each circle that was named was real.
+- 33 ways to write a portion, such as `33 1/3%`, `12,5%` and `1.200/5.000`. None was misread.
+- Repeated and empty options, UTF-16, file names that aren't UTF-8, nested folders, named pipes, a
+  private file with a hard link, and closed or full standard streams.
+- Text measured in Chromium with Liberation Sans, including wide capitals in Latin, Greek and
+  Cyrillic. None left its box or label.
+- 10,000 companies as a tree, a stack and a circle, 1,000 with real share counts and three holders
+  each, and 1,000 that share a nominee. Each command took under 3 s.
