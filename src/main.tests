@@ -2,6 +2,7 @@
 import server/scenarios {
   CommandResult, check_concurrent, main_host, read_file, run_command, write_file,
 }
+import ./bidi
 import ./picture
 
 const chain = """
@@ -248,6 +249,56 @@ test "a branch's chart names and counts no other company" with scenarios {
     for hidden in ["Bay One", "Moor", "Pier", "Rival", "Stack", "hotel companies"] {
       expect not printed.contains(hidden)
     }
+  })
+}
+
+const dan = "מלונות דן"
+const sea = "מלון הים"
+
+const hebrew_listing = """
+  parent: Top
+  threshold: 50%
+  company: Top
+  company: {dan}
+  hotel: {sea}
+  hotel: 7 Arches Ltd
+  company: Other
+  holding: Top | {dan} | 100%
+  holding: {dan} | {sea} | 100%
+  holding: {dan} | 7 Arches Ltd | 100%
+
+  """
+
+test "a Hebrew name leaves a picture's heading and its stack's list in order" with scenarios {
+  with_tool(() => {
+    chart_source = run_command("chart - --branch '{dan}'", input: hebrew_listing).stdout
+    expect run_command("sheets - --branch '{dan}' -o pack", input: hebrew_listing).exit_code == 0
+    for source in [chart_source, read_file("pack/sheet-001.svg") else ""] {
+      seen = picture.contents(source, "text").map(line => bidi.from_left(line))
+      expect seen.has("{bidi.backward(sea)}; 7 Arches Ltd")
+      expect seen.has("Extract for {bidi.backward(dan)}: 4 of 5 companies.")
+    }
+  })
+}
+
+test "the table and the index have a Hebrew name just as it's listed" with scenarios {
+  expected = """
+    A company is controlled when Top and the companies that it controls hold more than 50% of its votes.
+    Extract for {dan}: 4 of 5 companies.
+
+    Company       Standing    Stake  Votes  Exact stake  Exact votes
+    Top           Parent
+    {dan}     Controlled   100%   100%  1            1
+    {sea}      Controlled   100%   100%  1            1
+    7 Arches Ltd  Controlled   100%   100%  1            1
+
+    """
+
+  with_tool(() => {
+    expect run_command("table - --branch '{dan}'", input: hebrew_listing)
+      == CommandResult { stdout: expected }
+    expect run_command("sheets - --branch '{dan}' -o pack", input: hebrew_listing).stdout
+      == "Company       Sheet\nTop           1\n{dan}     1\n{sea}      1\n7 Arches Ltd  1\n"
   })
 }
 
