@@ -25,6 +25,7 @@ None.
 10. Old and new sheets never mix in a folder.
 11. Own thresholds leave no trace in the output unless a company that's shown, other than the parent,
     has one.
+12. In a picture, a name never moves or splits the text around it.
 
 ## Other rules
 - A threshold below 50% is followed even where somebody else has more votes. At 30%, the group's 35%
@@ -38,6 +39,8 @@ None.
   a hotel with its own 50% and one that follows a general 50%.
 - The invisible direction marks that come with pasted Arabic or Hebrew are refused as control
   characters.
+- In a picture, a name runs the way of its first letter, on each of its lines. One with Hebrew or
+  Arabic in it is put between invisible direction marks. A note and a `title:` get none.
 - The parent is drawn dark, and not in the shade of a controlled company. It may have holders of its
   own, which are outside the group.
 - Holdings may add up to less than the whole. The rest belongs to others who aren't drawn, and the

@@ -2,6 +2,7 @@
 part paper
 
 import markup
+import ./direction
 import ./faces { Face, Label }
 import ./interest { Assessment }
 import ./layout { Extent, Layout, Point, Rect, Shape }
@@ -32,7 +33,7 @@ pub fn svg(assessment: Assessment, given_title: Text?) -> Text {
 }
 
 fn title_of(assessment: Assessment, given: Text?) -> Text {
-  given else "{assessment.parent_name()}: ownership and control"
+  given else "{direction.isolated(assessment.parent_name())}: ownership and control"
 }
 
 fn shapes(cards: [Card], all_faces: [Face]) -> List<Shape> {
@@ -131,7 +132,10 @@ type Page { width: Int, y: Int = margin, parts: List<Html> = [] }
 fn Page.new(assessment: Assessment, title: Str, width: Int) -> Page {
   var page = Page { width }
   page.write(:title, title, faces.ink)
-  for sentence in report.preamble(assessment) { page.write(:body, sentence, faces.soft_ink) }
+  for sentence in report.preamble(assessment, name => direction.isolated(name)) {
+    page.write(:body, sentence, faces.soft_ink)
+  }
+
   page
 }
 

@@ -1,5 +1,6 @@
 // What each company's box and each holding's label says, how big it is, and how it's drawn.
 import markup
+import ./direction
 import ./group { Holding }
 import ./interest { Assessment, Standing }
 import ./layout { Extent, Rect }
@@ -52,7 +53,7 @@ pub fn for_cards(cards: [Card], assessment: Assessment) -> List<Face> {
 fn Face.new(card: Card, stack_number: Int?, assessment: Assessment) -> Face {
   first = card.members[0]
   company = assessment.group.companies[first]
-  var heading = copy company.name, note = copy company.note
+  var heading = direction.isolated(company.name), note = copy company.note
   if stack_number is some(number) {
     heading = "{card.members.size} hotel companies"
     note = if note.is_empty() { "Stack {number}" } else { "{note} · Stack {number}" }

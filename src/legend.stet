@@ -1,5 +1,6 @@
 // Below the chart: what its colors and figures mean, and which companies are in each stack.
 import markup
+import ./direction
 import ./faces { Face }
 import ./interest { Assessment, Standing }
 import ./layout { Extent, Rect }
@@ -71,7 +72,7 @@ fn Legend.with_section(self, entries: [Entry], entry_width: Int) -> Legend {
 }
 
 fn meanings(assessment: Assessment, all_faces: [Face], width: Int) -> List<Entry> {
-  parent = assessment.parent_name()
+  parent = direction.isolated(assessment.parent_name())
   threshold = percent.exact_text(assessment.threshold)
   var entries = List<Entry>()
   for standing in Standing.all {
@@ -104,7 +105,8 @@ fn meanings(assessment: Assessment, all_faces: [Face], width: Int) -> List<Entry
 fn stack_lists(all_faces: [Face], width: Int) -> List<Entry> {
   all_faces.filter_map(face => {
     heading = "Stack {try face.stack_number}: {face.names.size} hotel companies, each held as shown"
-    Entry { heading, lines: Style.body.wrap_list(face.names, width) }
+    names = face.names.map(name => direction.isolated(name))
+    Entry { heading, lines: Style.body.wrap_list(names, width) }
   })
 }
 

@@ -3,6 +3,7 @@
 import markup
 import unicode
 import unicode/wrapping
+import ./direction
 
 pub const font_family = "Helvetica, Arial, 'Liberation Sans', sans-serif"
 
@@ -36,8 +37,12 @@ fn char_width(char: Char) -> Int {
   }
 }
 
-// Breaks at spaces, and inside a word only if it's wider than a line.
 pub fn Style.wrap(self, text: Str, width: Int) -> List<Text> {
+  direction.carry_over(@break_lines(text, width))
+}
+
+// Breaks at spaces, and inside a word only if it's wider than a line.
+fn Style.break_lines(self, text: Str, width: Int) -> List<Text> {
   if text.is_empty() { return [] }
   var lines = List<Text>()
   for row in wrapping.at_spaces(text, F64(width), word => F64(@width(word))) {
@@ -97,7 +102,7 @@ expect Style.name.width("Hôtel") == Style.name.width("Hotel")
 
 test "wrapping keeps every letter, and each line fits" (words: List<Text>) {
   text = unicode.words(words.join(" ")).join(" ")
-  lines = Style.name.wrap(text, 60)
+  lines = Style.name.break_lines(text, 60)
   expect lines.join("").replace(" ", "") == text.replace(" ", "")
   expect lines.all(line => Style.name.width(line) <= 60 or unicode.grapheme_count(line) == 1)
 }

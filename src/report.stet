@@ -1,12 +1,13 @@
 // The figures behind the chart as a plain-text table, the index to its sheets, and the reasons why
 // a group was refused.
 import unicode
+import ./fraction { Fraction }
 import ./group { Flaw, Group }
 import ./interest { Assessment }
 import ./percent
 
 pub fn table_text(assessment: Assessment) -> Text {
-  var sentences = preamble(assessment), rows = List<List<Text>>()
+  var sentences = preamble(assessment, name => name), rows = List<List<Text>>()
   rows.push(["Company", "Standing", "Stake", "Votes", "Exact stake", "Exact votes"])
   for at, company in assessment.group.companies {
     if assessment.own_threshold(at) is some(own) {
@@ -34,17 +35,17 @@ pub fn index_text(group: Group, homes: [Int]) -> Text {
   unicode.format_table(rows, [:left, :left])
 }
 
-// The sentences above the table and each picture.
-pub fn preamble(assessment: Assessment) -> List<Text> {
-  rule = control_rule(assessment)
+// The sentences above the table and each picture. `written` gives the text for a name.
+pub fn preamble(assessment: Assessment, written: fn(Str) -> Text) -> List<Text> {
+  rule = control_rule(written(assessment.parent_name()), assessment.threshold)
   extract = assessment.extract else return [rule]
   shown = assessment.group.companies.size
-  [rule, "Extract for {extract.name}: {shown} of {extract.whole_size} companies."]
+  [rule, "Extract for {written(extract.name)}: {shown} of {extract.whole_size} companies."]
 }
 
-fn control_rule(assessment: Assessment) -> Text {
-  "A company is controlled when {assessment.parent_name()} and the companies that it controls "
-    + "hold more than {percent.exact_text(assessment.threshold)} of its votes."
+fn control_rule(parent: Str, threshold: Fraction) -> Text {
+  "A company is controlled when {parent} and the companies that it controls "
+    + "hold more than {percent.exact_text(threshold)} of its votes."
 }
 
 pub fn flaw_text(flaw: Flaw) -> Text {
