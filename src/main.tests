@@ -302,6 +302,42 @@ test "the table and the index have a Hebrew name just as it's listed" with scena
   })
 }
 
+const just_top = "parent: Top\nthreshold: 50%\ncompany: Top\n"
+
+test "a zero-width space doesn't make a second company, or a name by itself" with scenarios {
+  twice = just_top
+    + "company: Fund\nhotel: Bath\nhotel: Bath\u{200b}\n"
+    + "holding: Top | Bath | 60%\nholding: Fund | Bath\u{200b} | 60%\n"
+  with_tool(() => {
+    expect run_command("table -", input: twice)
+      == refusal(1, ["line 6: \"Bath\u{200b}\" is already listed"])
+    expect run_command("table -", input: just_top + "hotel: \u{200b}\n")
+      == refusal(1, [`line 4: expected "hotel: NAME [| NOTE]"`])
+  })
+}
+
+test "invisible characters are disregarded in each line and option that names a company"
+    with scenarios {
+  expected = """
+    A company is controlled when Top and the companies that it controls hold more than 50% of its votes.
+    Extract for Bath Spa: 2 of 3 companies.
+    For Bath Spa, control needs more than 75%.
+
+    Company   Standing        Stake  Votes  Exact stake  Exact votes
+    Top       Parent
+    Bath Spa  Not controlled    60%    60%  3/5          3/5
+
+    """
+
+  text = "parent: \u{2060}Top\nthreshold: 50%\ncompany: Top\ncompany: Other\nhotel: Bath Spa\n"
+    + "holding: T\u{200d}op | Ba\u{ad}th Spa | 60%\ncontrol: bath \u{200b} spa | 75%\n"
+  parent = each("", "--parent '\u{200f}Top'")
+  with_tool(() => {
+    expect run_command("table - --branch 'Bath Spa \u{feff}' {parent}", input: text)
+      == CommandResult { stdout: expected }
+  })
+}
+
 test "an unlisted branch exits with 2, and a flaw outside the branch with 1" with scenarios {
   command = each("chart", "table")
   with_tool(() => {
