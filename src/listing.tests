@@ -1,4 +1,5 @@
 import random
+import unicode
 import ./fraction { of }
 import ./samples { GroupPlan }
 
@@ -50,6 +51,70 @@ test "names match whatever their case and spacing, in a file saved on Windows" {
   expect listing.parent == 0
   expect listing.find(" hôtel  du lac") == 0
   expect listing.find("Hotel du Lac") is none
+}
+
+// Each default-ignorable character. The direction marks are among them.
+fn invisible_chars() -> List<Char> {
+  ranges = unicode.property_ranges("Default_Ignorable_Code_Point") else panic("it's a property")
+  ranges.chunks(2).list().flat_map(ends => List.filled_by(ends[1] - ends[0] + 1, at => {
+    Char.of(u32(ends[0] + at)) else panic("it isn't a surrogate")
+  }))
+}
+
+fn is_direction_mark(char: Char) -> Bool {
+  char is '\u{61c}' | '\u{200e}' | '\u{200f}' | '\u{202a}'..='\u{202e}' | '\u{2066}'..='\u{2069}'
+}
+
+test "a name is the same one, whatever invisible characters are in it" (inserts: List<(u8, u16)>) {
+  plain = "Ho\u{302}tel du Lac"
+  invisible = invisible_chars().filter(char => not is_direction_mark(char))
+  var chars = plain.char_list()
+  for (place, pick) in inserts {
+    // An odd place also gets a space, if that's next to one or at an end.
+    at = Int(place) % (chars.size + 1)
+    if place % 2 == 1 and (chars.get(at) else ' ') == ' ' { chars.insert(at, ' ') }
+    chars.insert(at, invisible[Int(pick) % invisible.size])
+  }
+
+  name = chars.map(char => "{char}").join("")
+  for (listed, named) in [(name, "HÔTEL DU LAC"), ("HÔTEL DU LAC", name)] {
+    expect mistakes("company: {listed}\nhotel: {named}") is [only]
+      and only.ends_with("is already listed")
+
+    listing = parse("""
+      company: A
+      company: {listed}
+      parent: {named}
+      holding: A | {named} | 1/2
+      control: {named} | 1/3
+      """)
+
+    expect listing.parent == 1 and listing.find(named) == 1
+    expect listing.companies[1] == Company {
+      name: unicode.words(listed).join(" "),
+      holdings: [Holding { holder: 0, shares: of(1, 2), votes: of(1, 2) }],
+      threshold: of(1, 3),
+    }
+  }
+}
+
+test "no invisible character makes a second company, or a name by itself" {
+  for char in invisible_chars() {
+    found = mistakes("company: AB\ncompany: A{char}B\nhotel: {char} {char} | Wales")
+    if is_direction_mark(char) {
+      expect found == [2, 3].map(line => "{line}: there's a control character in this line")
+    } else {
+      expect found == ["2: \"A{char}B\" is already listed", `3: expected "hotel: NAME [| NOTE]"`]
+    }
+  }
+}
+
+test "a Persian name keeps its joiner, and notes that differ by one still differ" {
+  name = "هتل\u{200c}ها"
+  expect parse("hotel: {name} | {name}\nhotel: Inn | \u{200b}").companies == [
+    Company { name, note: name, is_hotel: true },
+    Company { name: "Inn", note: "\u{200b}", is_hotel: true },
+  ]
 }
 
 test "every mistake is reported, in the order of the lines" {
