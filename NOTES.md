@@ -26,6 +26,7 @@ None.
 11. Own thresholds leave no trace in the output unless a company that's shown, other than the parent,
     has one.
 12. In a picture, a name never moves or splits the text around it.
+13. Two listed companies never have names that differ only by invisible characters.
 
 ## Other rules
 - A threshold below 50% is followed even where somebody else has more votes. At 30%, the group's 35%
@@ -38,15 +39,15 @@ None.
   the same note, and the same own threshold or none. So "Wales" and "wales" make two boxes, and so do
   a hotel with its own 50% and one that follows a general 50%.
 - The invisible direction marks that come with pasted Arabic or Hebrew are refused as control
-  characters.
+  characters in a listing. In an option, they're disregarded like any other invisible character.
 - In a picture, a name runs the way of its first letter, on each of its lines. One with Hebrew or
   Arabic in it is put between invisible direction marks. A note and a `title:` get none.
 - The parent is drawn dark, and not in the shade of a controlled company. It may have holders of its
   own, which are outside the group.
 - Holdings may add up to less than the whole. The rest belongs to others who aren't drawn, and the
   threshold is measured against all of a company's votes.
-- Names match whatever their case and spacing, except that Turkish ı and İ don't match I and i.
-  Names, notes and the title can't contain `|`.
+- When names are matched, Turkish ı and İ don't match I and i. Names, notes and the title can't
+  contain `|`.
 - Lines end with LF or CR LF. Any other line break inside a line, such as a lone CR, is refused, even
   in a comment.
 - A second holding between the same two companies is refused, so classes of shares have to be

@@ -102,7 +102,16 @@ pub fn find_company(companies: [Company], name: Str) -> Size? {
   companies.find_where(company => name_key(company.name) == key)
 }
 
-fn name_key(name: Str) -> Text { unicode.name_key(unicode.words(name).join(" ")) }
+// Invisible characters go first, since one can stand between two spaces, or a letter and its
+// accent.
+fn name_key(name: Str) -> Text {
+  var visible = ""
+  for char in name.chars {
+    if not unicode.is_default_ignorable(char) { visible.push_char(char) }
+  }
+
+  unicode.name_key(unicode.words(visible).join(" "))
+}
 
 type Entry { line: Int, keyword: Keyword, fields: List<Text> }
 
@@ -148,6 +157,10 @@ fn set_once<T>(edit setting: T?, take value: T, keyword: Keyword) fails Problem 
 
 fn Reader.add_company(edit self, take company: Company) fails Problem {
   key = name_key(company.name)
+  if key.is_empty() {
+    fail Problem.malformed(if company.is_hotel { :hotel } else { :company })
+  }
+
   if @positions.has(key) { fail Problem.repeated_company(company.name) }
   @positions[key] = @listing.companies.size
   @listing.companies.push(company)
