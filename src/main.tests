@@ -111,6 +111,25 @@ test "a wrong command line exits with 2, and lost output with 3" with scenarios 
   })
 }
 
+test "an option that's given twice is refused, even with the same value" with scenarios {
+  command = each("chart", "table", "sheets")
+  (options, named) = each(
+    ("--branch Mid --branch Inn -o pack", "--branch"),
+    ("--branch=Mid -o pack --branch Mid", "--branch"),
+    ("--parent Mid --parent Mid -o pack", "--parent"),
+    ("--threshold 75% --threshold 75% -o pack", "--threshold"),
+    ("-o pack -o pack", "-o"),
+    ("-o pack --out pack2", "--out"),
+  )
+
+  with_tool(() => {
+    refused = run_command("{command} in {options}")
+    expect refused.exit_code == 2 and refused.stdout == ""
+    expect refused.stderr.contains("{named} was given twice")
+    expect files_in_pack().is_empty()
+  })
+}
+
 test "a listing that's piped in isn't overwritten" with scenarios {
   with_tool(() => {
     expect run_command("table - -o in", input: chain)
