@@ -42,7 +42,7 @@ claim before folder.save_sheets(_, _) { assess returned _ }
 claim never uses files except [files.read, io.save_or_print, folder.save_sheets]
 
 fn main() -> u8 {
-  options = cli.read<Options>("ownership") catch e { return cli.report(e) }
+  options = cli.read<Options>("ownership", reject_repeats: true) catch e { return cli.report(e) }
   run(options.command) catch failure {
     return match failure {
       :refused(reasons) => complain(1, reasons)

@@ -118,7 +118,7 @@ test "an option that's given twice is refused, even with the same value" with sc
     ("--branch=Mid -o pack --branch Mid", "--branch"),
     ("--parent Mid --parent Mid -o pack", "--parent"),
     ("--threshold 75% --threshold 75% -o pack", "--threshold"),
-    ("-o pack -o pack", "-o"),
+    ("-o pack -o pack", "--out"),
     ("-o pack --out pack2", "--out"),
   )
 
