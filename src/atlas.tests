@@ -1,6 +1,7 @@
 // These read a set of sheets back as a person would, and judge it by the listing alone.
 import ./branch
 import ./fraction
+import ./listing
 import ./picture { Panel, Picture, contents, read_svg }
 import ./picture_checks
 import ./samples { GroupPlan, Twelfths }
@@ -234,4 +235,46 @@ test "a reference that wraps doesn't push a full sheet off the paper" {
 
 test "a repeated holder isn't put to the right of a sibling that's listed after it" {
   _ = checked_homes(samples.assess("company: P\n" + subsidiaries("P", 9) + subsidiaries("P.0", 9)))
+}
+
+// Returns the companies that `sheets --branch` shows for `name`, which have to fit on one A3 sheet.
+fn on_one_sheet(whole: Assessment, name: Str) -> List<Text> {
+  head = listing.find_company(whole.group.companies, name) else panic("it's listed")
+  part = branch.extract(whole, head)
+  expect sheet_count(checked_homes(part)) == 1 and larger_sheets(part).is_empty()
+  part.group.companies.map(company => company.name)
+}
+
+// Services is held by Top and seven of its subsidiaries.
+fn shared_services() -> Text {
+  holders = ["A", "B", "C", "D", "E", "F", "G"].map(name => {
+    held_by("Top", name) + "holding: {name} | Services | 10%\n"
+  })
+
+  "company: Top\n{holders.join("")}{held_by("Top", "Other")}"
+    + "company: Services\nholding: Top | Services | 30%\n"
+}
+
+test "eight holders need no larger sheet if one of them holds the rest" {
+  assessment = samples.assess(shared_services())
+  expect on_one_sheet(assessment, "Services")
+    == ["Top", "A", "B", "C", "D", "E", "F", "G", "Services"]
+  _ = checked_homes(assessment)
+  expect larger_sheets(assessment).is_empty()
+}
+
+test "a branch that fits isn't cut for sharing a venture with another" {
+  var text = "company: Top\n" + held_by("Top", "UK") + held_by("Top", "Asia")
+  for name in ["Japan", "Siam"] { text.add(held_by("Asia", name)) }
+  for name in ["Bath", "Leeds", "York", "Ely"] { text.add(held_by("UK", name)) }
+  text.add("company: Venture\nholding: UK | Venture | 60%\nholding: Siam | Venture | 40%\n")
+  for name in ["Hull", "Dover"] { text.add(held_by("UK", name)) }
+
+  assessment = samples.assess(text)
+  in_uk: List<Text> = ["Bath", "Leeds", "York", "Ely", "Venture", "Hull", "Dover"]
+  expect on_one_sheet(assessment, "UK") == ["Top", "UK", "Asia", "Siam"] + in_uk
+  homes = checked_homes(assessment)
+  expect larger_sheets(assessment).is_empty()
+  for name in in_uk { expect home_of(homes, name) == home_of(homes, "UK") }
+  for name in ["Japan", "Siam"] { expect home_of(homes, name) == home_of(homes, "Asia") }
 }
