@@ -1,4 +1,5 @@
 // These read a set of sheets back as a person would, and judge it by the listing alone.
+import random
 import ./branch
 import ./fraction
 import ./listing
@@ -277,4 +278,62 @@ test "a branch that fits isn't cut for sharing a venture with another" {
   expect larger_sheets(assessment).is_empty()
   for name in in_uk { expect home_of(homes, name) == home_of(homes, "UK") }
   for name in ["Japan", "Siam"] { expect home_of(homes, name) == home_of(homes, "Asia") }
+}
+
+// The holder whose branch a company is in, as NOTES.md has it.
+fn branch_holder(whole: Assessment, at: Size) -> Size? {
+  if at == whole.group.parent { return none }
+  all = whole.group.companies[at].holdings
+  ours = all.filter(holding => whole.standing(holding.holder) is not :outside)
+  counted = if ours.is_empty() { all } else { ours }
+  counted
+    .first_where(holding => not counted.any(other => other.shares.exceeds(holding.shares)))
+    .map(holding => holding.holder)
+}
+
+// Wherever `sheets --branch NAME` gives one A3 sheet, NAME is at home on A3 and its branch is
+// whole.
+fn expect_fitting_branches_whole(whole: Assessment) {
+  homes = checked_homes(whole)
+  larger = larger_sheets(whole)
+  companies = whole.group.companies
+  for head, company in companies {
+    var members: List<Size> = [head]
+    for at in head + 1..companies.size {
+      if branch_holder(whole, at) is some(holder) and members.has(holder) { members.push(at) }
+    }
+
+    // A company that nobody holds has a rule of its own for its home.
+    if company.holdings.is_empty() and head != whole.group.parent { _ = members.remove(0) }
+    is_cut = Set.of(members.map(at => home_of(homes, companies[at].name))).size > 1
+    if is_cut or larger.has(home_of(homes, company.name)) {
+      alone = draw(branch.extract(whole, head), none).pictures
+      expect alone.size > 1 or not is_a3(read_svg(alone[0]))
+    }
+  }
+}
+
+// Some thirty companies, in few enough rows that it's width that runs out. Many are ventures
+// between rows, and a few have eight or nine holders.
+fn broad_group(seed: Int) -> Assessment {
+  var rng = random.new(seed), holdings = List<(Size, Size, u64, u64)>(), count: Size = 1
+  for row_size in [2 + rng.below(7), 4 + rng.below(10), 4 + rng.below(12)] {
+    above = count
+    for _ in 0..row_size {
+      var holders = List<Size>.filled_by(above, at => at)
+      if rng.below(2) == 0 { rng.shuffle(edit holders) } else { holders.rotate_left(above / 3) }
+      for holder in holders.first_items([0, 1, 1, 1, 1, 1, 1, 1, 2, 2, 3, 8, 9][rng.below(13)]) {
+        part = u64(1 + rng.below(11))
+        holdings.push((holder, count, part, part))
+      }
+
+      count += 1
+    }
+  }
+
+  Assessment(samples.group_of(count, holdings), fraction.of(1, 2))
+}
+
+test "a branch that fits on a sheet by itself is whole and on A3 in the set" {
+  expect_fitting_branches_whole(broad_group(each(0..24)))
 }
