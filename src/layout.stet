@@ -27,11 +27,58 @@ const stem_length = 24
 const track_pitch = 16
 const label_margin = 12
 
-pub fn lay_out(shapes: [Shape]) -> Layout {
+pub fn lay_out(shapes: [Shape]) -> Layout { finish(shapes, Plan(shapes)) }
+
+// Lays out part of a `guide`, with each box in the row and column that it has there, so the result
+// is no wider than the guide's. `places` has each shape's position in the guide. A shape has either
+// all the owners that it has there, or none.
+pub fn lay_out_as_in(guide: [Shape], shapes: [Shape], places: [Size]) -> Layout {
+  finish(shapes, Plan(guide).only(shapes, places))
+}
+
+// All that's decided before any heights are: what's in each row, and how far along it is.
+type Plan { nodes: List<Node>, rows: List<List<Size>>, columns: Columns }
+
+fn Plan.new(shapes: [Shape]) -> Plan {
   nodes = layers.build(shapes.map(shape => shape.owners), shapes.map(shape => shape.is_outsider))
   order = ordering.arrange(nodes)
-  columns = Columns.new(shapes, nodes, order)
-  levels = Levels.new(shapes, nodes, order, columns)
+  Plan { columns: Columns.new(shapes, nodes, order), nodes, rows: order.rows }
+}
+
+// Keeps the boxes at `places`, and the lines to those whose shapes have owners.
+fn Plan.only(self, shapes: [Shape], places: [Size]) -> Plan {
+  var kept = copy places, nodes = List<Node>()
+  while nodes.size < kept.size {
+    at = nodes.size
+    node = @nodes[kept[at]]
+    owners = if at < shapes.size { shapes[at].owners } else { node.owners }
+    var above = List<Size>()
+    if owners.size == node.owners.size {
+      for upper in node.above {
+        kept.push_unique(upper)
+        above.push(kept.find(upper) else panic("it was just added"))
+      }
+    }
+
+    nodes.push(Node { row: node.row, first_peer: at, above, owners })
+  }
+
+  var widths = shapes.map(shape => shape.width())
+  widths.grow_to(kept.size, 0)
+  left_edge =
+    List.filled_by(kept.size, at => @columns.centers[kept[at]] - widths[at] / 2).min() else 0
+  columns = Columns {
+    widths,
+    centers: kept.map(node => @columns.centers[node] - left_edge),
+    ports: kept.map(node => @columns.ports[node].map(port => port - left_edge)),
+  }
+
+  Plan { nodes, rows: @rows.map(row => row.filter_map(node => kept.find(node))), columns }
+}
+
+fn finish(shapes: [Shape], plan: Plan) -> Layout {
+  Plan { nodes, rows, columns } = plan
+  levels = Levels.new(shapes, nodes, rows, columns)
 
   var boxes = List<Placed>()
   for at, shape in shapes {
@@ -157,17 +204,19 @@ fn pulls(nodes: [Node], box_count: Size, port_offsets: [List<Int>]) -> List<Pull
 // The top and bottom of each row, and for each node, where its lines run sideways below it.
 type Levels { rows: List<(Int, Int)>, bus_levels: List<Int> }
 
-fn Levels.new(shapes: [Shape], nodes: [Node], order: Order, columns: Columns) -> Levels {
+fn Levels.new(shapes: [Shape], nodes: [Node], rows: [List<Size>], columns: Columns) -> Levels {
   var drops = List.filled(nodes.size, List<Int>())
   for at, node in nodes {
     for line, upper in node.above { drops[upper].push(columns.ports[at][line]) }
   }
 
   var levels = Levels { rows: [], bus_levels: List.filled(nodes.size, 0) }, y = 0
-  for row in order.rows {
+  for row in rows {
     boxes = row.filter(node => node < shapes.size).map(box => shapes[box])
     if boxes.flat_map(box => box.labels.map(label => label.height)).max() is some(tallest) {
       y += tallest + 2 * label_margin
+    } else if y > 0 and not boxes.is_empty() {
+      y += stem_length  // No label keeps these boxes clear of the lines above.
     }
 
     bottom = y + (boxes.map(box => box.size.height).max() else 0)

@@ -62,3 +62,41 @@ test "a crowded group is readable" {
 
   expect_readable(owners)
 }
+
+// Each box that `has_lines` is kept with its owners, as on a sheet.
+fn expect_part_readable(owners: [List<Size>], has_lines: [Bool]) {
+  guide = shapes_for(owners)
+  all = List<Size>.filled_by(owners.size, at => at)
+  places = all.filter(at => has_lines[at] or all.any(box => has_lines[box] and owners[box].has(at)))
+  shapes = places.map(at => {
+    if not has_lines[at] { return Shape { ..guide[at], owners: [], labels: [] } }
+    Shape { ..guide[at], owners: owners[at].filter_map(owner => places.find(owner)) }
+  })
+
+  placed = lay_out_as_in(guide, shapes, places)
+  readable.expect_rules(placed, shapes.map(shape => shape.owners))
+
+  whole = lay_out(guide)
+  expect placed.size.width <= whole.size.width
+  if has_lines.all(has => has) { expect placed == whole }
+}
+
+test "any part of a layout is readable, and no wider than the whole" (plan: GroupPlan, seed: u8) {
+  owners = plan.build().companies.map(company => company.holdings.map(holding => holding.holder))
+  var rng = random.new(seed)
+  expect_part_readable(owners, owners.map(_ => rng.below(4) <= seed % 4))
+}
+
+test "so is part of a crowded one" {
+  seed = each(0..12)
+  var rng = random.new(seed)
+  companies = samples.crowded_plan(seed).build().companies
+  owners = companies.map(company => company.holdings.map(holding => holding.holder))
+  expect_part_readable(owners, owners.map(_ => rng.below(3) == 0))
+}
+
+test "a part takes no height for the rows that it leaves out" {
+  guide = shapes_for([[], [0], [1], [2]])
+  shapes = [Shape { ..guide[2], owners: [], labels: [] }, Shape { ..guide[3], owners: [0] }]
+  expect lay_out_as_in(guide, shapes, [2, 3]) == lay_out(shapes)
+}
