@@ -11,7 +11,7 @@ pub data Atlas { pictures: List<Text>, index: Text }
 
 pub fn draw(assessment: Assessment, given_title: Text?) -> Atlas {
   deck = Deck(stacks.fold(assessment.group))
-  paper = Paper(assessment, given_title, deck.cards)
+  paper = Paper(assessment, given_title, deck)
   homes = cuts.choose_homes(assessment, deck, paper)
   set = deck.deal(homes, assessment.group.companies.size)
   count = set.sheets.size

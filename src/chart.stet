@@ -4,12 +4,13 @@ part paper
 import markup
 import ./direction
 import ./faces { Face, Label }
+import ./guides
 import ./interest { Assessment }
 import ./layout { Extent, Layout, Point, Rect, Shape }
 import ./legend { Legend }
 import ./lettering { Style }
 import ./report
-import ./sheets { Appearance }
+import ./sheets { Appearance, Deck }
 import ./stacks { Card }
 
 const margin = 36

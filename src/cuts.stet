@@ -17,7 +17,7 @@ pub fn choose_homes(assessment: Assessment, deck: Deck, paper: Paper) -> List<In
 
   is_outsider = standings.map(standing => standing is :outside)
   var drafts = List<Draft>()
-  for piece in pieces.divide(deck, parent, is_outsider, cards => cutter.fits(cards)) {
+  for piece in pieces.divide(deck, parent, is_outsider, cards => cutter.fits_alone(cards)) {
     cutter.place(piece, edit drafts)
   }
 
@@ -78,7 +78,7 @@ fn Cutter.settled_homes(self, take loads: List<Load>) -> List<Int> {
     homes = @homes(loads.map(load => load.cards()))
     var next = List<Load>()
     for at, load in loads {
-      if load.cards().size == 1 or @paper.fits(@deck.sheet(homes, at + 1)) {
+      if load.cards().size == 1 or @paper.fits_somehow(@deck.sheet(homes, at + 1)) {
         next.push(load)
       } else {
         next.append(load.split())
@@ -94,6 +94,11 @@ fn Cutter.fits(self, cards: [Size]) -> Bool {
   if cards.size > chart.most_boxes { return false }
   sheet = @trial(cards)
   @keeps_listed_order(sheet) and @paper.fits(sheet)
+}
+
+// A branch is worth more of a search than a chance to share a sheet is.
+fn Cutter.fits_alone(self, branch: [Size]) -> Bool {
+  branch.size <= chart.most_boxes and @paper.fits_somehow(@trial(branch))
 }
 
 // A repeated card hangs from nothing, so the layout can't keep its place among peers that do.

@@ -7,39 +7,85 @@ const sheet_height = 1170
 // More boxes than this would cover the paper, even with nothing between them.
 pub const most_boxes = sheet_width * sheet_height / faces.least_area
 
-// What every sheet of a set shares. `all_faces` has a face for each card of the whole chart, so a
-// box has the same figures and stack number wherever it's drawn.
-pub type Paper { title: Text, heading: Page, key: Legend, all_faces: List<Face> }
+// What every sheet of a set shares. `all_faces` has a face for each card of the deck, so a box has
+// the same figures and stack number wherever it's drawn.
+pub type Paper { deck: read Deck, title: Text, heading: Page, key: Legend, all_faces: List<Face> }
 
-pub fn Paper.new(assessment: Assessment, given_title: Text?, cards: [Card]) -> Paper {
+pub fn Paper.new(assessment: Assessment, given_title: Text?, deck: Deck) -> Paper {
   title = title_of(assessment, given_title)
   heading = Page.new(assessment, title, sheet_width - 2 * margin)
-  all_faces = faces.for_cards(cards, assessment)
-  Paper { title, key: legend.for_sheets(assessment, all_faces, heading.width), heading, all_faces }
+  all_faces = faces.for_cards(deck.cards, assessment)
+  key = legend.for_sheets(assessment, all_faces, heading.width)
+  Paper { deck, title, heading, key, all_faces }
 }
 
+// Whether the sheet fits when it's laid out by itself.
 pub fn Paper.fits(self, sheet: [Appearance]) -> Bool {
-  // Most sheets that don't fit can be ruled out without the search that a layout takes.
-  least = layout.least_size(shapes(sheet.map(box => box.card), sheet.map(box => @face(box))))
-  if least.width > @heading.width or least.height > sheet_height - @heading.y - @key.size.height {
-    return false
-  }
+  @may_fit(@shapes(sheet), @key.size.height) and @page(sheet, "").is_a3()
+}
 
-  size = @page(sheet, "").size()
-  size.width <= sheet_width and size.height <= sheet_height
+// Whether `svg` gives an A3 sheet. This takes longer than `fits` to say no.
+pub fn Paper.fits_somehow(self, sheet: [Appearance]) -> Bool {
+  @fits(sheet) or @guided_page(sheet, "") is not none
+}
+
+// Most charts that don't fit can be ruled out without the search that a layout takes.
+fn Paper.may_fit(self, boxes: [Shape], key_height: Int) -> Bool {
+  least = layout.least_size(boxes)
+  least.width <= @heading.width and least.height <= sheet_height - @heading.y - key_height
 }
 
 // A sheet is never smaller than the paper, so that a set prints at one scale.
 pub fn Paper.svg(self, sheet: [Appearance], number: Int, count: Int) -> Text {
-  var page = @page(sheet, "Sheet {number} of {count}")
+  numbering = "Sheet {number} of {count}"
+  var page = @page(sheet, numbering)
+  if not page.is_a3() and @guided_page(sheet, numbering) is some(guided) { page = guided }
   page.y = max(page.y, sheet_height - margin)
   page.document(@title).xml()
 }
 
+fn Page.is_a3(self) -> Bool {
+  @size().width <= sheet_width and @size().height <= sheet_height
+}
+
 fn Paper.page(self, sheet: [Appearance], numbering: Str) -> Page {
+  @page_with(layout.lay_out(@shapes(sheet)), sheet, numbering)
+}
+
+// By itself, a sheet has its repeated holders in the top row, where they may need more width than
+// in their own rows. With the places that they have in a branch's chart, it's no wider than that.
+fn Paper.guided_page(self, sheet: [Appearance], numbering: Str) -> Page? {
+  parent = @all_faces.find_where(face => face.standing is :parent) else panic("it has a card")
+  drawn = sheet.map(box => box.origin)
+  for cards in guides.for_sheet(@deck, parent, drawn) {
+    guide = cards.map(at => @shape_among(cards, at))
+
+    // The branch's own key may be shorter than this one.
+    if not @may_fit(guide, key_height: 0) { continue }
+    placed = layout.lay_out_as_in(guide, @shapes(sheet), drawn.map(at => place_in(cards, at)))
+    page = @page_with(placed, sheet, numbering)
+    if page.is_a3() { return page }
+  }
+
+  none
+}
+
+fn Paper.shape_among(self, cards: [Size], at: Size) -> Shape {
+  in_deck = shape(@deck.cards[at], @all_faces[at])
+  Shape { ..in_deck, owners: in_deck.owners.map(owner => place_in(cards, owner)) }
+}
+
+fn place_in(guide: [Size], card: Size) -> Size {
+  guide.find(card) else panic("a guide has the sheet's cards, and every holder")
+}
+
+fn Paper.shapes(self, sheet: [Appearance]) -> List<Shape> {
+  sheet.map(box => shape(box.card, @face(box)))
+}
+
+fn Paper.page_with(self, placed: Layout, sheet: [Appearance], numbering: Str) -> Page {
   cards = sheet.map(box => box.card)
   shown = sheet.map(box => @face(box))
-  placed = layout.lay_out(shapes(cards, shown))
   var page = Page { ..@heading, width: max(@heading.width, placed.size.width) }
 
   // The number goes in the gap below the heading, so that a chart that just fits isn't cut for it.
