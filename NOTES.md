@@ -1,7 +1,9 @@
 # Notes
 
 ## Open questions
-None.
+- Should a partner that nobody holds be at home with its own subsidiaries? Today it's at home on the
+  first sheet that it's drawn on, which may be a joint venture's. That can part it from a branch that
+  fits on one sheet, but the rules on homes were to be kept. README.md gives it as a limit.
 
 ## What must always hold
 1. Our stake in a company is exactly the sum, over every chain of holdings, of the shares multiplied
@@ -70,11 +72,11 @@ None.
   the same options give.
 - Every sheet is 1650 by 1170 pixels however little is on it, so that all print at one scale, except
   for the larger ones that README.md describes.
-- A branch that fits on a sheet isn't cut. For this, a joint venture is in the branch of the holder
-  with the most shares, or the first of them in the table. A holder outside the group only counts if
-  they all are. The parent begins a branch of its own, even if it has holders.
-- A company that nobody holds is at home on the first sheet that it's drawn on, even if the rest of
-  its branch is on another.
+- When branches are kept whole, a joint venture is in the branch of the holder with the most shares,
+  or the first of them in the table. A holder outside the group only counts if they all are. The
+  parent begins a branch of its own, even if it has holders.
+- A repeated holder is in a sheet's top row, or just above what it holds if it's outside the group.
+  Only if that doesn't fit do the boxes get the rows and columns that they have in a branch's chart.
 - Two sheets in a row are written as a range, as in `Continued on sheets 4-5`. After `sheet-999.svg`
   comes `sheet-1000.svg`.
 - A hidden file makes a folder not empty. A listing that's refused is reported first. If `-o` names a

@@ -337,3 +337,37 @@ fn broad_group(seed: Int) -> Assessment {
 test "a branch that fits on a sheet by itself is whole and on A3 in the set" {
   expect_fitting_branches_whole(broad_group(each(0..24)))
 }
+
+// The rest are the limits that README.md gives for that rule.
+test "a branch that fills a sheet's height is cut if its references leave no room" {
+  (note_lines, home_count) = each((1, 1), (4, 2))
+  var text = "company: C0 | {"{"W".repeat(10)} ".repeat(note_lines)}\n"
+  for at in 0..6 { text.add(held_by("C{at}", "C{at + 1}")) }
+  text.add(subsidiaries("C0", 8))
+
+  // In the set, each of these three has a line that says where it's continued.
+  for at in 1..=3 { text.add("holding: C{at} | C0.0 | 0%\n") }
+
+  assessment = samples.assess(text)
+  expect on_one_sheet(assessment, "C1").size == 8
+  homes = checked_homes(assessment)
+  expect larger_sheets(assessment).is_empty()
+  expect Set.of(List.filled_by(6, at => home_of(homes, "C{at + 1}"))).size == home_count
+}
+
+test "a hotel that fits by itself gets a larger sheet if its whole stack needs one" {
+  name = "Grand Hotel of the Baths and the Casino by the Sea"
+  assessment =
+    samples.assess("company: P\n" + held_by("P", name) + subsidiaries(name, 200, "hotel"))
+  expect on_one_sheet(assessment, "{name}.0") == ["P", name, "{name}.0"]
+  expect larger_sheets(assessment) == [home_of(checked_homes(assessment), "{name}.0")]
+}
+
+test "a partner is at home where it's first drawn, and the rest of its branch stays together" {
+  venture = "company: V\nholding: P | V | 60%\n" + partners_in("V", 1)
+  assessment =
+    samples.assess("company: P\n" + venture + subsidiaries("P", 5) + subsidiaries("Fund 0", 2))
+  expect on_one_sheet(assessment, "Fund 0").size == 5
+  homes = checked_homes(assessment)
+  expect ["V", "Fund 0", "Fund 0.0", "Fund 0.1"].map(name => home_of(homes, name)) == [1, 1, 2, 2]
+}
