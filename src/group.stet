@@ -55,7 +55,8 @@ pub type Flaw =
 
 pub data Refusal { flaws: List<Flaw> }
 
-// Keeps the companies in the order given, except that each one waits for its holders.
+// Keeps the companies in the order given, except that each one waits for its holders. Those that
+// wait for the same one follow it level by level.
 pub fn Group.new(listed: [Company], parent: Size) -> Group fails Refusal {
   require parent < listed.size
   claim if succeeds { result.is_as_listed(listed, parent) }

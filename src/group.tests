@@ -20,6 +20,16 @@ test "holders move ahead of what they hold, and keep their holdings" {
   expect group.parent == 0
 }
 
+test "companies that wait for one later holder follow it level by level" {
+  listed = [
+    company("UK", [(3, 100)]),
+    company("Bath", [(0, 100)]),
+    company("Asia", [(3, 100)]),
+    company("Top", []),
+  ]
+  expect Group(listed, 3).companies.map(each => each.name) == ["Top", "UK", "Asia", "Bath"]
+}
+
 test "a circle is named in the order of its holdings, without the companies around it" {
   listed = [
     company("P", []),

@@ -54,7 +54,8 @@ pub fn Problem.message(self) -> Text {
   }
 }
 
-// Reports every line that has a mistake, so that they can all be mended at once.
+// Reports the mistaken lines together, so that they can be mended at once. A repeat may go unlisted
+// while the first such line has a mistake of its own.
 pub fn parse(text: Str) -> Listing fails Mistakes {
   var entries = List<Entry>(), mistakes = List<Mistake>()
   for at, line in text.trim_prefix("\u{feff}").lines() {
