@@ -608,3 +608,143 @@ test "two runs at once never mix their sheets" with scenarios {
     check_concurrent("sheets wide -o pack", "sheets in -o pack")
   })
 }
+
+test "a listing with a byte-order mark and CR LF can have its holdings first" with scenarios {
+  expected = """
+    A company is controlled when Top and the companies that it controls hold more than 50% of its votes.
+
+    Company  Standing               Stake    Votes  Exact stake  Exact votes
+    Top      Parent
+    Mid      Controlled, low stake    24%  ≈66.67%  6/25         2/3
+    Inn      Controlled, low stake    15%    62.5%  3/20         5/8
+
+    """
+
+  text = "\u{feff}# At the year's end\r\n"
+    + "holding: Top | Mid | 1200/5000 | 2/3\r\nholding: Mid | Inn | 62.5%\r\n\r\n"
+    + "parent: Top\r\nthreshold: 50%\r\ncompany: Top\r\ncompany: Mid\r\nhotel: Inn | Wales\r\n"
+  with_tool(() => {
+    expect run_command("table -", input: text) == CommandResult { stdout: expected }
+  })
+}
+
+// The lines that list each company with its holder and its portion.
+fn held(companies: [(Str, Str, Str)]) -> Text {
+  companies
+    .map(((holder, name, portion)) => "company: {name}\nholding: {holder} | {name} | {portion}\n")
+    .join("")
+}
+
+test "rounding never hides a single share, or decides control" with scenarios {
+  expected = """
+    A company is controlled when Top and the companies that it controls hold more than 50% of its votes.
+
+    Company        Standing          Stake    Votes  Exact stake     Exact votes
+    Top            Parent
+    Half           Not controlled      50%      50%  1/2             1/2
+    Half plus one  Controlled      ≈50.00%  ≈50.00%  50001/100000    50001/100000
+    Tie            Not controlled   ≈3.13%   ≈3.13%  1/32            1/32
+    One share      Not controlled   <0.01%   <0.01%  1/1000000       1/1000000
+    All but one    Controlled      >99.99%  >99.99%  999999/1000000  999999/1000000
+
+    """
+
+  text = just_top + held([
+    ("Top", "Half", "50%"),
+    ("Top", "Half plus one", "50001/100000"),
+    ("Top", "Tie", "1/32"),
+    ("Top", "One share", "1/1000000"),
+    ("Top", "All but one", "999999/1000000"),
+  ])
+
+  with_tool(() => {
+    write_file("group.txt", text)
+    expect run_command("table group.txt") == CommandResult { stdout: expected }
+  })
+}
+
+test "two regions that share a venture are saved as two A3 sheets" with scenarios {
+  expected = """
+    Company  Sheet
+    Top      1
+    UK       2
+    Asia     1
+    Japan    1
+    Siam     1
+    Bath     2
+    Leeds    2
+    York     2
+    Ely      2
+    Venture  2
+    Hull     2
+    Dover    2
+
+    """
+
+  companies = held([
+    ("Top", "UK", "100%"),
+    ("Top", "Asia", "100%"),
+    ("Asia", "Japan", "100%"),
+    ("Asia", "Siam", "100%"),
+    ("UK", "Bath", "100%"),
+    ("UK", "Leeds", "100%"),
+    ("UK", "York", "100%"),
+    ("UK", "Ely", "100%"),
+    ("UK", "Venture", "60%"),
+    ("UK", "Hull", "100%"),
+    ("UK", "Dover", "100%"),
+  ])
+
+  with_tool(() => {
+    write_file("group.txt", "{just_top}{companies}holding: Siam | Venture | 40%\n")
+    expect run_command("sheets group.txt -o pack") == CommandResult { stdout: expected }
+    expect files_in_pack() == ["pack/sheet-001.svg", "pack/sheet-002.svg"]
+    for name in files_in_pack() {
+      size = picture.read_svg(read_file(name) else "").size
+      expect (size.width, size.height) == (1650, 1170)
+    }
+  })
+}
+
+const share_counts = """
+  parent: Top
+  threshold: 50%
+  company: Top
+  company: Mid
+  hotel: Inn | Wales
+  holding: Top | Mid | 1200/5000 | 2/3
+  holding: Mid | Inn | 62.5%
+
+  """
+
+test "a file with a circle, a second holding or no threshold is refused" with scenarios {
+  with_tool(() => {
+    write_file("group.txt", share_counts + "holding: Inn | Top | 1%\n")
+    expect run_command("chart group.txt")
+      == refusal(1, [`circular holding: "Mid" -> "Inn" -> "Top" -> "Mid"`])
+
+    write_file("group.txt", share_counts + "holding: top | MID | 1%\n")
+    expect run_command("table group.txt")
+      == refusal(1, [`line 8: "top" already has a holding in "MID"`])
+
+    write_file("group.txt", share_counts.replace("threshold: 50%\n", ""))
+    expect run_command("table group.txt")
+      == refusal(1, [`no threshold: add a "threshold:" line, or pass --threshold`])
+  })
+}
+
+test "a missing folder is reported before a flaw in the listing" with scenarios {
+  with_tool(() => {
+    write_file("group.txt", share_counts + "holding: Inn | Top | 1%\n")
+    expect run_command("sheets group.txt") == refusal(2, ["sheets needs a folder: pass -o FOLDER"])
+  })
+}
+
+test "a chart isn't saved over its own listing" with scenarios {
+  with_tool(() => {
+    write_file("group.txt", share_counts)
+    expect run_command("chart group.txt -o group.txt")
+      == refusal(2, ["--out would overwrite the listing"])
+    expect read_file("group.txt") == share_counts
+  })
+}
