@@ -10,7 +10,7 @@ import ./stacks
 pub data Atlas { pictures: List<Text>, index: Text }
 
 pub fn draw(assessment: Assessment, given_title: Text?) -> Atlas {
-  deck = Deck(stacks.fold(assessment.group))
+  deck = Deck(stacks.fold(assessment.group), assessment.group.parent)
   paper = Paper(assessment, given_title, deck)
   homes = cuts.choose_homes(assessment, deck, paper)
   set = deck.deal(homes, assessment.group.companies.size)

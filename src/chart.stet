@@ -44,7 +44,7 @@ fn shapes(cards: [Card], all_faces: [Face]) -> List<Shape> {
 fn shape(card: Card, face: Face) -> Shape {
   Shape {
     size: face.size(),
-    owners: card.holdings.map(holding => holding.holder),
+    owners: card.holders(),
     labels: card.holdings.map(holding => Label(holding).size()),
     is_outsider: face.standing is :outside,
   }

@@ -376,7 +376,7 @@ test "they keep it in a crowded chart too" {
 
 // Draws the sheets for these homes, whether or not they fit.
 fn sheets_with(assessment: Assessment, homes: [Int]) -> List<Text> {
-  deck = sheets.Deck(stacks.fold(assessment.group))
+  deck = samples.deck_of(assessment.group)
   paper = Paper(assessment, none, deck)
   count = homes.max() else 0
   List.filled_by(count, at => paper.svg(deck.sheet(homes, at + 1), at + 1, count))
@@ -414,7 +414,7 @@ test "a sheet has the chart's heading, key and stack numbers, and its own refere
 
 test "a chart that's narrow enough for a sheet needs no more height there" (plan: GroupPlan) {
   assessment = Assessment(plan.build(), fraction.of(1, 2))
-  deck = sheets.Deck(stacks.fold(assessment.group))
+  deck = samples.deck_of(assessment.group)
   page = Paper(assessment, none, deck).page(deck.sheet(deck.cards.map(_ => 1), 1), "")
   whole = read_svg(svg(assessment, none)).size
   expect page.size().width == max(whole.width, 1650)

@@ -7,17 +7,15 @@ import ./sheets { Appearance, Deck }
 
 // Returns the number of each card's sheet.
 pub fn choose_homes(assessment: Assessment, deck: Deck, paper: Paper) -> List<Int> {
-  standings = deck.cards.map(card => assessment.standing(card.members[0]))
-  parent = standings.find(:parent) else panic("the parent has a card of its own")
   all = List<Size>.filled_by(deck.cards.size, at => at)
-  followers = all.filter(at => pieces.is_follower(deck, parent, at))
-  owners = deck.cards.map(card => card.holdings.map(holding => holding.holder))
-  cutter = Cutter { deck, paper, followers, first_peers: layers.first_peers(owners) }
+  followers = all.filter(at => pieces.is_follower(deck, at))
+  first_peers = layers.first_peers(deck.cards.map(card => card.holders()))
+  cutter = Cutter { deck, paper, followers, first_peers }
   if cutter.fits(all) { return cutter.homes([all]) }
 
-  is_outsider = standings.map(standing => standing is :outside)
+  is_outsider = deck.cards.map(card => assessment.standing(card.members[0]) is :outside)
   var drafts = List<Draft>()
-  for piece in pieces.divide(deck, parent, is_outsider, cards => cutter.fits_alone(cards)) {
+  for piece in pieces.divide(deck, is_outsider, cards => cutter.fits_alone(cards)) {
     cutter.place(piece, edit drafts)
   }
 

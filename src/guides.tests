@@ -3,7 +3,6 @@ import ./fraction
 import ./group { Company, Group }
 import ./interest { Assessment }
 import ./samples { GroupPlan }
-import ./stacks
 
 test "a card's branch has just the companies that --branch shows" (plan: GroupPlan, pick: u8) {
   // With no hotels, nothing is stacked, so each card is the company at the same position.
@@ -12,7 +11,7 @@ test "a card's branch has just the companies that --branch shows" (plan: GroupPl
     Group(built.companies.map(company => Company { ..company, is_hotel: false }), built.parent)
   head = Int(pick) % group.companies.size
   shown = branch.extract(Assessment(group, fraction.of(1, 2)), head).group.companies
-  guide = branch_of(Deck(stacks.fold(group)), group.parent, head)
+  guide = branch_of(samples.deck_of(group), head)
   expect guide.map(cards => cards.map(at => group.companies[at].name))
     == if shown.size > chart.most_boxes { none } else { shown.map(company => company.name) }
 }
@@ -26,7 +25,7 @@ test "a guide has all of the sheet" {
     (2, 3, 9, 9),
     (2, 4, 9, 9),
   ]
-  deck = Deck(stacks.fold(samples.group_of(5, holdings)))
-  expect for_sheet(deck, 0, [1, 2, 3]) == [[0, 1, 2, 3], [0, 1, 2, 3, 4]]
-  expect for_sheet(deck, 0, [2, 4]) == [[0, 2, 4], [0, 1, 2, 3, 4]]
+  deck = samples.deck_of(samples.group_of(5, holdings))
+  expect for_sheet(deck, [1, 2, 3]) == [[0, 1, 2, 3], [0, 1, 2, 3, 4]]
+  expect for_sheet(deck, [2, 4]) == [[0, 2, 4], [0, 1, 2, 3, 4]]
 }

@@ -55,9 +55,8 @@ fn Paper.page(self, sheet: [Appearance], numbering: Str) -> Page {
 // By itself, a sheet has its repeated holders in the top row, where they may need more width than
 // in their own rows. With the places that they have in a branch's chart, it's no wider than that.
 fn Paper.guided_page(self, sheet: [Appearance], numbering: Str) -> Page? {
-  parent = @all_faces.find_where(face => face.standing is :parent) else panic("it has a card")
   drawn = sheet.map(box => box.origin)
-  for cards in guides.for_sheet(@deck, parent, drawn) {
+  for cards in guides.for_sheet(@deck, drawn) {
     guide = cards.map(at => @shape_among(cards, at))
 
     // The branch's own key may be shorter than this one.

@@ -6,21 +6,16 @@ import ./stacks { Card }
 pub data Piece { holder: Size?, cards: List<Size> }
 
 // A follower is in no piece, since it has to share the home of something that it holds.
-pub fn is_follower(deck: Deck, parent: Size, at: Size) -> Bool {
-  at != parent and deck.cards[at].holdings.is_empty() and not deck.held[at].is_empty()
+pub fn is_follower(deck: Deck, at: Size) -> Bool {
+  at != deck.parent and deck.cards[at].holdings.is_empty() and not deck.held[at].is_empty()
 }
 
 // The parent begins the first piece. A branch that's cut has all its pieces in a row, apart from
 // its head, which stays with its siblings.
-pub fn divide(
-  deck: Deck,
-  parent: Size,
-  is_outsider: [Bool],
-  fits: fn([Size]) -> Bool,
-) -> List<Piece> {
+pub fn divide(deck: Deck, is_outsider: [Bool], fits: fn([Size]) -> Bool) -> List<Piece> {
   var children = List.filled(deck.cards.size, List<Size>()), other_heads = List<Size>()
   for at, card in deck.cards {
-    if at == parent { continue }
+    if at == deck.parent { continue }
     if main_holder(card, is_outsider) is some(holder) {
       children[holder].push(at)
     } else {
@@ -29,7 +24,7 @@ pub fn divide(
   }
 
   var found = List<Piece>()
-  var pending: List<(Size?, List<Size>)> = [(none, other_heads), (none, [parent])]
+  var pending: List<(Size?, List<Size>)> = [(none, other_heads), (none, [deck.parent])]
   while pending.pop() is some((holder, heads)) {
     var too_large = List<Size>()
     for head in heads {
@@ -39,7 +34,7 @@ pub fn divide(
         too_large.push(head)
       }
 
-      if not is_follower(deck, parent, head) {
+      if not is_follower(deck, head) {
         found.push(Piece { holder, cards })
       } else if cards.size > 1 {
         found.push(Piece { holder: head, cards: cards[1..] })

@@ -14,7 +14,7 @@ fn pieces_of_at_most(room: Int) -> List<(Size?, List<Size>)> {
   ]
   group = samples.group_of(8, holdings.map(((holder, held, part)) => (holder, held, part, part)))
   is_outsider = List.filled_by(8, at => at == 3 or at == 7)
-  divide(Deck(stacks.fold(group)), 0, is_outsider, cards => cards.size <= room)
+  divide(samples.deck_of(group), is_outsider, cards => cards.size <= room)
     .map(piece => (piece.holder, piece.cards))
 }
 
@@ -29,11 +29,10 @@ test "each card but a follower is in one piece, and the parent comes first" (
   room: u8,
 ) {
   group = plan.build()
-  deck = Deck(stacks.fold(group))
-  parent = deck.cards.find_where(card => card.members.has(group.parent)) else panic("it has a card")
+  deck = samples.deck_of(group)
   all = List<Size>.filled_by(deck.cards.size, at => at)
-  found = divide(deck, parent, all.map(at => at % 3 == 1), cards => cards.size <= room % 8)
-  expect found[0].cards[0] == parent
+  found = divide(deck, all.map(at => at % 3 == 1), cards => cards.size <= room % 8)
+  expect deck.cards[found[0].cards[0]].members == [group.parent]
   expect found.flat_map(piece => piece.cards).sorted()
-    == all.filter(at => not is_follower(deck, parent, at))
+    == all.filter(at => not is_follower(deck, at))
 }

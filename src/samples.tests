@@ -4,6 +4,8 @@ import ./fraction { Fraction }
 import ./group { Company, Group, Holding }
 import ./interest { Assessment }
 import ./listing
+import ./sheets { Deck }
+import ./stacks
 
 pub type Twelfths = u8 where it <= 12
 
@@ -119,3 +121,5 @@ pub fn assess(text: Str) -> Assessment {
   listed = listing.parse(text)
   Assessment(Group(listed.companies, listed.parent else 0), fraction.of(1, 2))
 }
+
+pub fn deck_of(group: Group) -> Deck { Deck(stacks.fold(group), group.parent) }

@@ -3,7 +3,12 @@ import ./group { Holding, are_same_holdings }
 import ./stacks { Card }
 
 // The cards of a whole chart. `held` has, for each one, the positions of those that it holds.
-pub type Deck { pub readonly cards: List<Card>, pub readonly held: List<List<Size>> }
+// `parent` is the position of the parent's card.
+pub type Deck {
+  pub readonly cards: List<Card>,
+  pub readonly held: List<List<Size>>,
+  pub readonly parent: Size,
+}
   claim @held.size == @cards.size
   claim every upper, lowers in @held { lowers.all(lower => holds(@cards, upper, lower)) }
   claim every upper, lowers in @held {
@@ -21,7 +26,7 @@ spec fn holds_on(cards: [Card], homes: [Int], upper: Int, number: Int) -> Bool {
   any lower, home in homes { home == number and holds(cards, upper, lower) }
 }
 
-pub fn Deck.new(take cards: List<Card>) -> Deck {
+pub fn Deck.new(take cards: List<Card>, parent_company: Size) -> Deck {
   claim result.cards == old cards
 
   var held = List.filled(cards.size, List<Size>())
@@ -29,7 +34,9 @@ pub fn Deck.new(take cards: List<Card>) -> Deck {
     for holding in card.holdings { held[holding.holder].push(at) }
   }
 
-  Deck { cards, held }
+  parent = cards.find_where(card => card.members.has(parent_company))
+    else panic("every company has a card")
+  Deck { cards, held, parent }
 }
 
 // Sheets are numbered from 1.

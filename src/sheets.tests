@@ -8,9 +8,7 @@ expect Role.home([1, 2, 10]).reference() == "Continued on sheets 1-2, 10"
 
 // Each box as (its card, its holders' positions on the sheet, its reference).
 fn outline(sheet: [Appearance]) -> List<(Size, List<Size>, Text)> {
-  sheet.map(
-    box => (box.origin, box.card.holdings.map(holding => holding.holder), box.role.reference())
-  )
+  sheet.map(box => (box.origin, box.card.holders(), box.role.reference()))
 }
 
 test "a holder from another sheet is repeated, without the holdings in it" {
@@ -21,7 +19,7 @@ test "a holder from another sheet is repeated, without the holdings in it" {
     (2, 3, 50, 50),
     (1, 4, 90, 90),
   ]
-  deck = Deck(stacks.fold(samples.group_of(5, holdings)))
+  deck = samples.deck_of(samples.group_of(5, holdings))
   homes = [1, 1, 2, 3, 2]
   expect outline(deck.sheet(homes, 1))
     == [(0, [], "Continued on sheet 2"), (1, [0], "Continued on sheets 2-3")]

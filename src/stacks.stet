@@ -7,6 +7,8 @@ import ./interest { Assessment }
 // In `holdings`, a holder is a position among the cards.
 pub data Card { members: List<Size>, holdings: List<Holding> }
 
+pub fn Card.holders(self) -> List<Size> { @holdings.map(holding => holding.holder) }
+
 // As in the group, a card's holders come before it.
 pub fn fold(group: Group) -> List<Card> {
   // Every company is on the chart once, and nothing else is.
