@@ -68,9 +68,9 @@
 
 ### The sheets
 - A sheet is never smaller than A3, however little is on it, so that a set prints at one scale.
-- When branches are kept whole, a joint venture is in the branch of the holder with the most shares,
-  or the first of them in the table. A holder outside the group only counts if they all are. The
-  parent begins a branch of its own, even if it has holders.
+- A joint venture is in the family of the holder with the most shares, or the first of them in the
+  table. A holder outside the group only counts if they all are. The parent begins a family of its
+  own, even if it has holders.
 - A repeated holder is in a sheet's top row, or just above what it holds if it's outside the group.
   Only if that doesn't fit do the boxes get the rows and columns that they have in a branch's chart.
 - Two sheets in a row are written as a range, as in `Continued on sheets 4-5`. After `sheet-999.svg`

@@ -175,7 +175,7 @@ test "three regions of six countries take a sheet for each country and its five"
   }
 }
 
-test "small branches share a sheet, even with large ones listed between them" {
+test "small families share a sheet, even with large ones listed between them" {
   var text = "company: P\n" + subsidiaries("P", 12)
   for at in 0..12 {
     text.add(subsidiaries("P.{at}", if at % 2 == 0 { 7 } else { 1 }))
@@ -264,7 +264,7 @@ test "eight holders need no larger sheet if one of them holds the rest" {
   expect larger_sheets(assessment).is_empty()
 }
 
-test "a branch that fits isn't cut for sharing a venture with another" {
+test "a family that fits isn't cut for sharing a venture with another" {
   var text = "company: Top\n" + held_by("Top", "UK") + held_by("Top", "Asia")
   for name in ["Japan", "Siam"] { text.add(held_by("Asia", name)) }
   for name in ["Bath", "Leeds", "York", "Ely"] { text.add(held_by("UK", name)) }
@@ -280,8 +280,8 @@ test "a branch that fits isn't cut for sharing a venture with another" {
   for name in ["Japan", "Siam"] { expect home_of(homes, name) == home_of(homes, "Asia") }
 }
 
-// The holder whose branch a company is in, as NOTES.md has it.
-fn branch_holder(whole: Assessment, at: Size) -> Size? {
+// The holder whose family a company is in, as NOTES.md has it.
+fn main_holder(whole: Assessment, at: Size) -> Size? {
   if at == whole.group.parent { return none }
   all = whole.group.companies[at].holdings
   ours = all.filter(holding => whole.standing(holding.holder) is not :outside)
@@ -291,16 +291,16 @@ fn branch_holder(whole: Assessment, at: Size) -> Size? {
     .map(holding => holding.holder)
 }
 
-// Wherever `sheets --branch NAME` gives one A3 sheet, NAME is at home on A3 and its branch is
+// Wherever `sheets --branch NAME` gives one A3 sheet, NAME is at home on A3 and its family is
 // whole.
-fn expect_fitting_branches_whole(whole: Assessment) {
+fn expect_fitting_families_whole(whole: Assessment) {
   homes = checked_homes(whole)
   larger = larger_sheets(whole)
   companies = whole.group.companies
   for head, company in companies {
     var members: List<Size> = [head]
     for at in head + 1..companies.size {
-      if branch_holder(whole, at) is some(holder) and members.has(holder) { members.push(at) }
+      if main_holder(whole, at) is some(holder) and members.has(holder) { members.push(at) }
     }
 
     // A company that nobody holds has a rule of its own for its home.
@@ -334,12 +334,12 @@ fn broad_group(seed: Int) -> Assessment {
   Assessment(samples.group_of(count, holdings), fraction.of(1, 2))
 }
 
-test "a branch that fits on a sheet by itself is whole and on A3 in the set" {
-  expect_fitting_branches_whole(broad_group(each(0..24)))
+test "a family whose branch fits on one sheet is whole and on A3 in the set" {
+  expect_fitting_families_whole(broad_group(each(0..24)))
 }
 
 // The rest are the limits that README.md gives for that rule.
-test "a branch that fills a sheet's height is cut if its references leave no room" {
+test "a family that fills a sheet's height is cut if its references leave no room" {
   (note_lines, home_count) = each((1, 1), (4, 2))
   var text = "company: C0 | {"{"W".repeat(10)} ".repeat(note_lines)}\n"
   for at in 0..6 { text.add(held_by("C{at}", "C{at + 1}")) }
@@ -363,7 +363,7 @@ test "a hotel that fits by itself gets a larger sheet if its whole stack needs o
   expect larger_sheets(assessment) == [home_of(checked_homes(assessment), "{name}.0")]
 }
 
-test "a partner is at home where it's first drawn, and the rest of its branch stays together" {
+test "a partner is at home where it's first drawn, and the rest of its family stays together" {
   venture = "company: V\nholding: P | V | 60%\n" + partners_in("V", 1)
   assessment =
     samples.assess("company: P\n" + venture + subsidiaries("P", 5) + subsidiaries("Fund 0", 2))

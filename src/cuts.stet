@@ -29,7 +29,7 @@ type Load { pieces: List<List<Size>> }
 
 fn Load.cards(self) -> List<Size> { @pieces.flat_map(cards => cards) }
 
-// Splits between pieces if there are several, and otherwise takes the head off the branch.
+// Splits between pieces if there are several, and otherwise takes the head off the family.
 fn Load.split(self) -> List<Load> {
   if @pieces is [cards] {
     return [Load { pieces: [copy cards[..1]] }, Load { pieces: [copy cards[1..]] }]
@@ -52,7 +52,7 @@ fn Cutter.place(self, piece: Piece, edit drafts: List<Draft>) {
 }
 
 // Tries the sheets that show the piece's holder or a card of its own, and then the last one.
-// Filling the gaps on other sheets would scatter a branch through the set.
+// Filling the gaps on other sheets would scatter a family through the set.
 fn Cutter.find_room(self, piece: Piece, box_count: Int, edit drafts: [Draft]) -> Size? {
   last = drafts.size - 1
   for at, edit draft in drafts {
@@ -94,9 +94,9 @@ fn Cutter.fits(self, cards: [Size]) -> Bool {
   @keeps_listed_order(sheet) and @paper.fits(sheet)
 }
 
-// A branch is worth more of a search than a chance to share a sheet is.
-fn Cutter.fits_alone(self, branch: [Size]) -> Bool {
-  branch.size <= chart.most_boxes and @paper.fits_somehow(@trial(branch))
+// A family is worth more of a search than a chance to share a sheet is.
+fn Cutter.fits_alone(self, family: [Size]) -> Bool {
+  family.size <= chart.most_boxes and @paper.fits_somehow(@trial(family))
 }
 
 // A repeated card hangs from nothing, so the layout can't keep its place among peers that do.

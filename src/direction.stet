@@ -1,7 +1,7 @@
 // Keeps a name in Hebrew or Arabic from reordering the text around it in a picture.
 //
-// Such a name goes in an isolate of UAX #9, which a browser orders by itself and then places as one
-// piece. A listing can't contain these marks, so they always come in pairs.
+// Such a name goes in an isolate of UAX #9, which a browser orders by itself and then places as a
+// whole. A listing can't contain these marks, so they always come in pairs.
 import unicode
 
 const open_left_to_right = '\u{2066}'

@@ -21,7 +21,7 @@ const box_width = 192
 const padding = 10
 const figures_height = 24
 const banner_height = 20
-const sheet_step = 4  // How far each sheet of a stack shows behind the one in front.
+const stack_step = 4  // How far each outline of a stack shows behind the one in front.
 
 pub const least_area = box_width * (Style.name.line_height + 2 * padding + figures_height)
 
@@ -93,7 +93,7 @@ fn Face.footer_height(self) -> Int {
 pub fn Face.draw(self, frame: Rect) -> Html {
   var parts = List<Html>()
   if @stack_number is not none {
-    for shift in [2 * sheet_step, sheet_step] {
+    for shift in [2 * stack_step, stack_step] {
       parts.push(outline(Rect { ..frame, x: frame.x + shift, y: frame.y + shift }, @standing))
     }
   }

@@ -68,16 +68,14 @@ pub fn Style.wrap_list(self, items: [Text], width: Int) -> List<Text> {
 }
 
 fn Style.split_word(self, word: Str, width: Int) -> List<Text> {
-  var pieces = List<Text>(), piece = ""
+  var lines = List<Text>(), line = ""
   for letter in unicode.graphemes(word) {
-    if not piece.is_empty() and @width(piece + letter) > width {
-      pieces.push(replace(edit piece, ""))
-    }
+    if not line.is_empty() and @width(line + letter) > width { lines.push(replace(edit line, "")) }
 
-    piece.add(letter)
+    line.add(letter)
   }
 
-  pieces + [piece]
+  lines + [line]
 }
 
 // Draws one line of text, whose top is at `y`.

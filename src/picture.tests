@@ -5,14 +5,14 @@ import ./layout { Extent, Point, Rect }
 import ./lettering { Style }
 
 // A company's box or a holding's label. Only a box has `names`, and only a stack has more than one
-// sheet. `frame` and `fill` are those of the sheet in front. `writing` is where each text is.
+// outline. `frame` and `fill` are those of the outline in front. `writing` is where each text is.
 pub data Panel {
   names: List<Text>,
   words: Text,
   writing: List<Rect>,
   frame: Rect,
   fill: Text,
-  sheets: List<Rect>,
+  outlines: List<Rect>,
 }
 
 pub data Stroke { corners: List<Point>, color: Text, width: Int }
@@ -61,7 +61,7 @@ pub fn read_svg(source: Str) -> Picture {
     wash_bands: tags(wash, "path").map(tag => read_stroke(tag)),
     legend: Legend {
       lines: contents(key, "text"),
-      swatches: sheets_in(key).map(tag => attribute(tag, "fill")),
+      swatches: outlines_in(key).map(tag => attribute(tag, "fill")),
     },
   }
 }
@@ -102,24 +102,24 @@ fn follow(stroke: Stroke, boxes: [Panel], labels: [Panel]) -> Link {
   held = boxes.find_where(box => end.y == box.frame.y and spans(box.frame, end.x))
     else panic("a line ends at the top of a box")
 
-  crossed = pieces(stroke.corners)
-  on_line = labels.filter(label => crossed.any(piece => overlap(label.frame, piece)))
+  crossed = segments(stroke.corners)
+  on_line = labels.filter(label => crossed.any(segment => overlap(label.frame, segment)))
   expect on_line.size == 1
   Link { holder, held, stroke, label: on_line[0] }
 }
 
 // A banner is a rectangle too, but a lower one.
-fn sheets_in(source: Str) -> List<Text> {
+fn outlines_in(source: Str) -> List<Text> {
   rects = tags(source, "rect")
   rects.filter(tag => number(tag, "height") == number(rects[0], "height"))
 }
 
 fn read_panel(inner: Str) -> Panel {
-  sheets = sheets_in(inner)
-  front = sheets[sheets.size - 1]
+  outlines = outlines_in(inner)
+  front = outlines[outlines.size - 1]
 
-  // Only a banner's words, which come last, are on anything but the front sheet.
-  has_banner = tags(inner, "rect").size > sheets.size
+  // Only a banner's words, which come last, are on anything but the front outline.
+  has_banner = tags(inner, "rect").size > outlines.size
   texts = tags(inner, "text")
   for text in texts[..texts.size - if has_banner { 1 } else { 0 }] {
     expect attribute(text, "fill") != attribute(front, "fill")
@@ -131,7 +131,7 @@ fn read_panel(inner: Str) -> Panel {
     writing: read_writing(inner),
     frame: read_rect(front),
     fill: attribute(front, "fill"),
-    sheets: sheets.map(tag => read_rect(tag)),
+    outlines: outlines.map(tag => read_rect(tag)),
   }
 }
 
@@ -172,12 +172,12 @@ fn read_rect(tag: Str) -> Rect {
 
 const largest_curve = 12
 
-// A path has to be made of upright and level pieces, with no more than a small curve between two.
+// A path has to be made of upright and level segments, with no more than a small curve between two.
 fn read_stroke(tag: Str) -> Stroke {
   steps: List<Text> = attribute(tag, "d").words().map(step => copy step)
   points = steps.map(step => read_point(step.trim_chars(ascii_set("MLQ"))))
   expect steps[0].starts_with("M") and not steps[1..].any(step => step.starts_with("M"))
-  expect pieces(points).all(piece => piece.width == 0 or piece.height == 0)
+  expect segments(points).all(segment => segment.width == 0 or segment.height == 0)
 
   var corners: List<Point> = [points[0]]
   for at, step in steps {
@@ -199,15 +199,17 @@ fn read_point(text: Str) -> Point {
   Point { x, y }
 }
 
-// Each straight piece between two points, as a rectangle with no width or no height.
-pub fn pieces(points: [Point]) -> List<Rect> {
+// Each straight segment between two points, as a rectangle with no width or no height.
+pub fn segments(points: [Point]) -> List<Rect> {
   List.filled_by(points.size - 1, at => {
     (a, b) = (points[at], points[at + 1])
     Rect { x: min(a.x, b.x), y: min(a.y, b.y), width: (a.x - b.x).abs(), height: (a.y - b.y).abs() }
   })
 }
 
-fn length(points: [Point]) -> Int { pieces(points).sum(piece => piece.width + piece.height) }
+fn length(points: [Point]) -> Int {
+  segments(points).sum(segment => segment.width + segment.height)
+}
 
 fn right(rect: Rect) -> Int { rect.x + rect.width }
 fn bottom(rect: Rect) -> Int { rect.y + rect.height }

@@ -40,10 +40,12 @@ pub fn is_washed(box: Panel, seen: Picture) -> Bool {
   if seen.wash_areas.any(area => covers(area, widened(box.frame, 4))) { return true }
 
   bands = seen.wash_bands.flat_map(band => {
-    picture.pieces(band.corners).map(piece => widened(piece, band.width / 2))
+    picture.segments(band.corners).map(segment => widened(segment, band.width / 2))
   })
 
-  expect not (seen.wash_areas + bands).any(area => box.sheets.any(sheet => overlap(area, sheet)))
+  expect not (seen.wash_areas + bands).any(
+    area => box.outlines.any(outline => overlap(area, outline))
+  )
   false
 }
 
@@ -110,10 +112,10 @@ pub fn expect_readable(seen: Picture) {
 
   panels = seen.boxes + seen.links.map(link => link.label)
   for at, panel in panels {
-    expect (panel.sheets.size > 1) == (panel.names.size > 1)
-    for sheet in panel.sheets {
-      expect covers(seen.room, sheet)
-      expect not panels[..at].any(other => other.sheets.any(each => overlap(each, sheet)))
+    expect (panel.outlines.size > 1) == (panel.names.size > 1)
+    for outline in panel.outlines {
+      expect covers(seen.room, outline)
+      expect not panels[..at].any(other => other.outlines.any(each => overlap(each, outline)))
     }
 
     for index, area in panel.writing {
@@ -122,10 +124,10 @@ pub fn expect_readable(seen: Picture) {
     }
   }
 
-  sheets = seen.boxes.flat_map(box => box.sheets)
+  outlines = seen.boxes.flat_map(box => box.outlines)
   for link in seen.links {
-    expect not picture.pieces(link.stroke.corners)
-      .any(piece => sheets.any(sheet => overlap(sheet, piece)))
+    expect not picture.segments(link.stroke.corners)
+      .any(segment => outlines.any(outline => overlap(outline, segment)))
   }
 }
 

@@ -1,4 +1,8 @@
-// Divides a chart into the largest branches that fit on a sheet, and the single cards above them.
+// Divides a chart into the largest families that fit on a sheet, and the single cards above them.
+//
+// A card's family is itself, and the families of the cards whose main holder it is. That's less
+// than its branch, which also has every holder of these, and each venture that they have any part
+// of.
 import ./sheets { Deck }
 import ./stacks { Card }
 
@@ -10,7 +14,7 @@ pub fn is_follower(deck: Deck, at: Size) -> Bool {
   at != deck.parent and deck.cards[at].holdings.is_empty() and not deck.held[at].is_empty()
 }
 
-// The parent begins the first piece. A branch that's cut has all its pieces in a row, apart from
+// The parent begins the first piece. A family that's cut has all its pieces in a row, apart from
 // its head, which stays with its siblings.
 pub fn divide(deck: Deck, is_outsider: [Bool], fits: fn([Size]) -> Bool) -> List<Piece> {
   var children = List.filled(deck.cards.size, List<Size>()), other_heads = List<Size>()
@@ -28,7 +32,7 @@ pub fn divide(deck: Deck, is_outsider: [Bool], fits: fn([Size]) -> Bool) -> List
   while pending.pop() is some((holder, heads)) {
     var too_large = List<Size>()
     for head in heads {
-      var cards = branch_from(head, children)
+      var cards = family_of(head, children)
       if cards.size > 1 and not fits(cards) {
         cards = [head]
         too_large.push(head)
@@ -47,7 +51,7 @@ pub fn divide(deck: Deck, is_outsider: [Bool], fits: fn([Size]) -> Bool) -> List
   found
 }
 
-// The holder whose branch a card belongs to.
+// The holder whose family a card belongs to.
 fn main_holder(card: Card, is_outsider: [Bool]) -> Size? {
   ours = card.holdings.filter(holding => not is_outsider[holding.holder])
   candidates = if ours.is_empty() { card.holdings } else { ours }
@@ -59,7 +63,7 @@ fn main_holder(card: Card, is_outsider: [Bool]) -> Size? {
   largest.holder
 }
 
-fn branch_from(head: Size, children: [List<Size>]) -> List<Size> {
+fn family_of(head: Size, children: [List<Size>]) -> List<Size> {
   var cards = List<Size>(), pending: List<Size> = [head]
   while pending.pop() is some(at) {
     cards.push(at)

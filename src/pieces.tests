@@ -18,7 +18,7 @@ fn pieces_of_at_most(room: Int) -> List<(Size?, List<Size>)> {
     .map(piece => (piece.holder, piece.cards))
 }
 
-test "a branch that fits stays whole, and a venture goes with our largest holder" {
+test "a family that fits stays whole, and a venture goes with our largest holder" {
   expect pieces_of_at_most(6) == [(none, [0, 1, 4, 2, 5, 6]), (3, [7])]
   expect pieces_of_at_most(3) == [(none, [0]), (0, [1, 4]), (0, [2, 5, 6]), (3, [7])]
   expect pieces_of_at_most(2) == [(none, [0]), (0, [1, 4]), (0, [2]), (2, [5, 6]), (3, [7])]

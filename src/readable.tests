@@ -4,7 +4,7 @@ import ./picture { overlap }
 
 pub fn center(rect: Rect) -> Int { rect.x + rect.width / 2 }
 
-// Whether two pieces go the same way, and touch or nearly do.
+// Whether two segments go the same way, and touch or nearly do.
 fn run_together(a: Rect, b: Rect) -> Bool {
   (a.width == 0) == (b.width == 0)
     and overlap(a, Rect { x: b.x - 4, y: b.y - 4, width: b.width + 8, height: b.height + 8 })
@@ -39,14 +39,15 @@ pub fn expect_rules(layout: Layout, owners: [List<Size>]) {
     expect frame.y >= 0 and frame.y + frame.height <= layout.size.height
   }
 
-  pieces = lines.map(((_, line)) => picture.pieces(line.corners))
+  segments = lines.map(((_, line)) => picture.segments(line.corners))
   for at, (owner, line) in lines {
-    for piece in pieces[at] {
-      expect (piece.width == 0) != (piece.height == 0)
-      expect 0 <= piece.x and piece.x + piece.width <= layout.size.width
-      expect solids.all(solid => solid == line.label or not overlap(solid, piece))
+    for segment in segments[at] {
+      expect (segment.width == 0) != (segment.height == 0)
+      expect 0 <= segment.x and segment.x + segment.width <= layout.size.width
+      expect solids.all(solid => solid == line.label or not overlap(solid, segment))
       for other in 0..at {
-        expect lines[other].0 == owner or not pieces[other].any(each => run_together(each, piece))
+        expect lines[other].0 == owner
+          or not segments[other].any(each => run_together(each, segment))
       }
     }
   }

@@ -7,7 +7,7 @@ expect Role.home([4, 6, 7, 8, 9]).reference() == "Continued on sheets 4, 6-9"
 expect Role.home([1, 2, 10]).reference() == "Continued on sheets 1-2, 10"
 
 // Each box as (its card, its holders' positions on the sheet, its reference).
-fn outline(sheet: [Appearance]) -> List<(Size, List<Size>, Text)> {
+fn summary(sheet: [Appearance]) -> List<(Size, List<Size>, Text)> {
   sheet.map(box => (box.origin, box.card.holders(), box.role.reference()))
 }
 
@@ -21,16 +21,16 @@ test "a holder from another sheet is repeated, without the holdings in it" {
   ]
   deck = samples.deck_of(samples.group_of(5, holdings))
   homes = [1, 1, 2, 3, 2]
-  expect outline(deck.sheet(homes, 1))
+  expect summary(deck.sheet(homes, 1))
     == [(0, [], "Continued on sheet 2"), (1, [0], "Continued on sheets 2-3")]
-  expect outline(deck.sheet(homes, 2)) == [
+  expect summary(deck.sheet(homes, 2)) == [
     (0, [], "See sheet 1"),
     (1, [], "See sheet 1"),
     (2, [0], "Continued on sheet 3"),
     (4, [1], ""),
   ]
 
-  expect outline(deck.sheet(homes, 3))
+  expect summary(deck.sheet(homes, 3))
     == [(1, [], "See sheet 1"), (2, [], "See sheet 2"), (3, [0, 1], "")]
 }
 
