@@ -1,7 +1,7 @@
 // The chart as a set of sheets, with an index of where each company is at home.
-import ./chart { Paper }
 import ./cuts
 import ./interest { Assessment }
+import ./paper { Paper }
 import ./report
 import ./sheets { Deck }
 import ./stacks

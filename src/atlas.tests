@@ -1,6 +1,7 @@
 // These read a set of sheets back as a person would, and judge it by the listing alone.
 import random
 import ./branch
+import ./chart
 import ./fraction
 import ./listing
 import ./picture { Panel, Picture, contents, read_svg }

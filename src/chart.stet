@@ -1,19 +1,15 @@
 // Draws the chart as an SVG document.
-part paper
-
 import markup
 import ./direction
 import ./faces { Face, Label }
-import ./guides
 import ./interest { Assessment }
 import ./layout { Extent, Layout, Point, Rect, Shape }
 import ./legend { Legend }
 import ./lettering { Style }
 import ./report
-import ./sheets { Appearance, Deck }
 import ./stacks { Card }
 
-const margin = 36
+pub const margin = 36
 const least_width = 720
 const corner_radius = 6
 
@@ -33,7 +29,7 @@ pub fn svg(assessment: Assessment, given_title: Text?) -> Text {
   page.document(title).xml()
 }
 
-fn title_of(assessment: Assessment, given: Text?) -> Text {
+pub fn title_of(assessment: Assessment, given: Text?) -> Text {
   given else "{direction.isolated(assessment.parent_name())}: ownership and control"
 }
 
@@ -41,7 +37,7 @@ fn shapes(cards: [Card], all_faces: [Face]) -> List<Shape> {
   List.filled_by(cards.size, at => shape(cards[at], all_faces[at]))
 }
 
-fn shape(card: Card, face: Face) -> Shape {
+pub fn shape(card: Card, face: Face) -> Shape {
   Shape {
     size: face.size(),
     owners: card.holders(),
@@ -50,7 +46,7 @@ fn shape(card: Card, face: Face) -> Shape {
   }
 }
 
-fn diagram(cards: [Card], all_faces: [Face], placed: Layout) -> Html {
+pub fn diagram(cards: [Card], all_faces: [Face], placed: Layout) -> Html {
   var washes = List<Html>(), lines = List<Html>(), fronts = List<Html>()
   var our_frames = List<Rect>()
   for at, box in placed.boxes {
@@ -127,10 +123,10 @@ fn curve_end(corner: Point, toward: Point) -> Point {
 fn coordinates(point: Point) -> Text { "{point.x},{point.y}" }
 
 // A page that's filled from the top. `width` leaves out the margins.
-type Page { width: Int, y: Int = margin, parts: List<Html> = [] }
+pub data Page { width: Int, y: Int = margin, parts: List<Html> = [] }
 
 // Returns a page that has just its heading.
-fn Page.new(assessment: Assessment, title: Str, width: Int) -> Page {
+pub fn Page.new(assessment: Assessment, title: Str, width: Int) -> Page {
   var page = Page { width }
   page.write(:title, title, faces.ink)
   for sentence in report.preamble(assessment, name => direction.isolated(name)) {
@@ -147,7 +143,7 @@ fn Page.write(edit self, style: Style, text: Str, color: Str) {
   }
 }
 
-fn Page.add_body(edit self, drawing: Html, size: Extent, key: Legend) {
+pub fn Page.add_body(edit self, drawing: Html, size: Extent, key: Legend) {
   @y += margin
   @add(drawing, size)
   @y += wash_reach
@@ -160,9 +156,9 @@ fn Page.add(edit self, drawing: Html, size: Extent) {
   @y += size.height
 }
 
-fn Page.size(self) -> Extent { Extent { width: @width + 2 * margin, height: @y + margin } }
+pub fn Page.size(self) -> Extent { Extent { width: @width + 2 * margin, height: @y + margin } }
 
-fn Page.document(self, title: Str) -> Html {
+pub fn Page.document(self, title: Str) -> Html {
   Extent { width, height } = @size()
   """
     <svg xmlns="http://www.w3.org/2000/svg" width="{width}" height="{height}" viewBox="0 0 {width} {height}" font-family="{lettering.font_family}">

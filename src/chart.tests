@@ -8,7 +8,7 @@ import ./percent
 import ./picture { Picture, contents, read_svg }
 import ./picture_checks {
   expect_lines_match_holdings, expect_listed_order, expect_only_control_shaded, expect_readable,
-  expect_own_thresholds_shown, is_washed, traced,
+  expect_each_company_named, expect_own_thresholds_shown, is_washed, traced,
 }
 import ./samples { GroupPlan, Twelfths }
 
@@ -249,32 +249,6 @@ test "any chart is readable" (plan: GroupPlan, twelfths: Twelfths) {
   expect_readable(read_svg(svg(Assessment(plan.build(), fraction.of(twelfths, 12)), none)))
 }
 
-// A box's <title> only shows under a pointer, so this goes by the words that are printed.
-fn expect_each_company_named(assessment: Assessment, seen: Picture) {
-  legend = seen.legend.lines.join(" ") + " Stack "
-  var stack_count = 0
-  for box in seen.boxes {
-    first = assessment.group.companies.first_where(company => company.name == box.names[0])
-      else panic("a box names a listed company")
-    words = box.words.replace(" | ", " ")
-    if box.names.size == 1 {
-      expect words.starts_with("{first.name} {first.note}")
-      continue
-    }
-
-    stack_count += 1
-    count = "{box.names.size} hotel companies"
-    note = if first.note.is_empty() { "" } else { "{first.note} · " }
-    expect words.starts_with("{count} {note}Stack {stack_count} ")
-    expect legend.contains(
-      "Stack {stack_count}: {count}, each held as shown {box.names.join("; ")} Stack "
-    )
-  }
-
-  expect seen.boxes.flat_map(box => box.names).sorted()
-    == assessment.group.companies.map(company => company.name).sorted()
-}
-
 test "long names are printed in full, and so is a long stack's list" {
   long = "Grand Hôtel des Thermes et du Casino de Saint Jean de Luz Exploitation SAS"
   hotels = List.filled_by(30, at => "hotel: Inn {at} | Wales\nholding: {long} | Inn {at} | 100%")
@@ -374,64 +348,6 @@ test "they keep it in a crowded chart too" {
   expect_listed_order(group, read_svg(svg(Assessment(group, fraction.of(1, 2)), none)))
 }
 
-// Draws the sheets for these homes, whether or not they fit.
-fn sheets_with(assessment: Assessment, homes: [Int]) -> List<Text> {
-  deck = samples.deck_of(assessment.group)
-  paper = Paper(assessment, none, deck)
-  count = homes.max() else 0
-  List.filled_by(count, at => paper.svg(deck.sheet(homes, at + 1), at + 1, count))
-}
-
-test "a sheet has the chart's heading, key and stack numbers, and its own references and lists" {
-  assessment = samples.assess("""
-    company: Top
-    company: Mid | Spain
-    hotel: A
-    hotel: B
-    hotel: C
-    hotel: D
-    holding: Top | Mid | 40% | 60%
-    holding: Top | A | 10%
-    holding: Top | B | 10%
-    holding: Mid | C | 100%
-    holding: Mid | D | 100%
-    """)
-
-  [first, second] = sheets_with(assessment, [1, 1, 1, 2]) else panic("there are two")
-  whole = svg(assessment, none)
-  expect contents(second, "text")[..3] == contents(whole, "text")[..2] + ["Sheet 2 of 2"]
-  expect read_svg(first).boxes[1].words
-    == "Mid | Spain | Continued on sheet 2 | Stake 40% | Votes 60% | Controlled, low stake"
-  expect read_svg(second).boxes.map(box => box.words) == [
-    "Mid | Spain | See sheet 1 | Stake 40% | Votes 60% | Controlled, low stake",
-    "2 hotel companies | Stack 2 | Stake 40% | Votes 100% | Controlled, low stake",
-  ]
-
-  key = read_svg(whole).legend.lines.join(" ").cut_text("Stack 1").0
-  expect read_svg(second).legend.lines.join(" ")
-    == "{key}Stack 2: 2 hotel companies, each held as shown C; D"
-}
-
-test "a chart that's narrow enough for a sheet needs no more height there" (plan: GroupPlan) {
-  assessment = Assessment(plan.build(), fraction.of(1, 2))
-  deck = samples.deck_of(assessment.group)
-  page = Paper(assessment, none, deck).page(deck.sheet(deck.cards.map(_ => 1), 1), "")
-  whole = read_svg(svg(assessment, none)).size
-  expect page.size().width == max(whole.width, 1650)
-  expect whole.width > 1650 or page.size().height <= whole.height
-}
-
-test "a long stack's names run across the sheet" {
-  hotels = List.filled_by(
-    300,
-    at => "hotel: Seaside Inn {at} Ltd\nholding: Top | Seaside Inn {at} Ltd | 100%",
-  )
-  assessment = samples.assess("company: Top\n{hotels.join("\n")}")
-  seen = read_svg(sheets_with(assessment, [1, 1])[0])
-  expect seen.size == Extent { width: 1650, height: 1170 }
-  expect_each_company_named(assessment, seen)
-}
-
 table NameWord  | text: Str {
   hebrew        | "מלון"
   arabic        | "فندق"
@@ -485,7 +401,7 @@ fn expect_no_name_moves_text(plans: [NamePlan]) {
   }
 
   assessment = branch.extract(samples.assess(text), 1)
-  for source in [svg(assessment, none), sheets_with(assessment, [1, 1, 1])[0]] {
+  for source in [svg(assessment, none), samples.sheets_with(assessment, [1, 1, 1])[0]] {
     expect_names_keep_to_themselves(source, names + [note])
   }
 }

@@ -1,7 +1,7 @@
 // Chooses each card's home sheet. Only a layout can tell what fits, so this tries sheets out.
-import ./chart { Paper }
 import ./interest { Assessment }
 import ./layers
+import ./paper { Paper, most_boxes }
 import ./pieces { Piece }
 import ./sheets { Appearance, Deck }
 
@@ -89,14 +89,14 @@ fn Cutter.settled_homes(self, take loads: List<Load>) -> List<Int> {
 }
 
 fn Cutter.fits(self, cards: [Size]) -> Bool {
-  if cards.size > chart.most_boxes { return false }
+  if cards.size > most_boxes { return false }
   sheet = @trial(cards)
   @keeps_listed_order(sheet) and @paper.fits(sheet)
 }
 
 // A family is worth more of a search than a chance to share a sheet is.
 fn Cutter.fits_alone(self, family: [Size]) -> Bool {
-  family.size <= chart.most_boxes and @paper.fits_somehow(@trial(family))
+  family.size <= most_boxes and @paper.fits_somehow(@trial(family))
 }
 
 // A repeated card hangs from nothing, so the layout can't keep its place among peers that do.

@@ -2,6 +2,7 @@ import ./branch
 import ./fraction
 import ./group { Company, Group }
 import ./interest { Assessment }
+import ./paper { most_boxes }
 import ./samples { GroupPlan }
 
 test "a card's branch has just the companies that --branch shows" (plan: GroupPlan, pick: u8) {
@@ -11,9 +12,9 @@ test "a card's branch has just the companies that --branch shows" (plan: GroupPl
     Group(built.companies.map(company => Company { ..company, is_hotel: false }), built.parent)
   head = Int(pick) % group.companies.size
   shown = branch.extract(Assessment(group, fraction.of(1, 2)), head).group.companies
-  guide = branch_of(samples.deck_of(group), head)
+  guide = branch_of(samples.deck_of(group), head, most_boxes)
   expect guide.map(cards => cards.map(at => group.companies[at].name))
-    == if shown.size > chart.most_boxes { none } else { shown.map(company => company.name) }
+    == if shown.size > most_boxes { none } else { shown.map(company => company.name) }
 }
 
 test "a guide has all of the sheet" {
@@ -26,6 +27,6 @@ test "a guide has all of the sheet" {
     (2, 4, 9, 9),
   ]
   deck = samples.deck_of(samples.group_of(5, holdings))
-  expect for_sheet(deck, [1, 2, 3]) == [[0, 1, 2, 3], [0, 1, 2, 3, 4]]
-  expect for_sheet(deck, [2, 4]) == [[0, 2, 4], [0, 1, 2, 3, 4]]
+  expect for_sheet(deck, [1, 2, 3], most_boxes) == [[0, 1, 2, 3], [0, 1, 2, 3, 4]]
+  expect for_sheet(deck, [2, 4], most_boxes) == [[0, 2, 4], [0, 1, 2, 3, 4]]
 }

@@ -1,5 +1,12 @@
 // Draws part of a chart on a sheet of A3 paper.
-part of chart
+import ./chart { Page, margin }
+import ./faces { Face }
+import ./guides
+import ./interest { Assessment }
+import ./layout { Layout, Shape }
+import ./legend { Legend }
+import ./lettering { Style }
+import ./sheets { Appearance, Deck }
 
 const sheet_width = 1650
 const sheet_height = 1170
@@ -12,7 +19,7 @@ pub const most_boxes = sheet_width * sheet_height / faces.least_area
 pub type Paper { deck: read Deck, title: Text, heading: Page, key: Legend, all_faces: List<Face> }
 
 pub fn Paper.new(assessment: Assessment, given_title: Text?, deck: Deck) -> Paper {
-  title = title_of(assessment, given_title)
+  title = chart.title_of(assessment, given_title)
   heading = Page.new(assessment, title, sheet_width - 2 * margin)
   all_faces = faces.for_cards(deck.cards, assessment)
   key = legend.for_sheets(assessment, all_faces, heading.width)
@@ -21,7 +28,7 @@ pub fn Paper.new(assessment: Assessment, given_title: Text?, deck: Deck) -> Pape
 
 // Whether the sheet fits when it's laid out by itself.
 pub fn Paper.fits(self, sheet: [Appearance]) -> Bool {
-  @may_fit(@shapes(sheet), @key.size.height) and @page(sheet, "").is_a3()
+  @may_fit(@shapes(sheet), @key.size.height) and is_a3(@page(sheet, ""))
 }
 
 // Whether `svg` gives an A3 sheet. This takes longer than `fits` to say no.
@@ -39,13 +46,13 @@ fn Paper.may_fit(self, boxes: [Shape], key_height: Int) -> Bool {
 pub fn Paper.svg(self, sheet: [Appearance], number: Int, count: Int) -> Text {
   numbering = "Sheet {number} of {count}"
   var page = @page(sheet, numbering)
-  if not page.is_a3() and @guided_page(sheet, numbering) is some(guided) { page = guided }
+  if not is_a3(page) and @guided_page(sheet, numbering) is some(guided) { page = guided }
   page.y = max(page.y, sheet_height - margin)
   page.document(@title).xml()
 }
 
-fn Page.is_a3(self) -> Bool {
-  @size().width <= sheet_width and @size().height <= sheet_height
+fn is_a3(page: Page) -> Bool {
+  page.size().width <= sheet_width and page.size().height <= sheet_height
 }
 
 fn Paper.page(self, sheet: [Appearance], numbering: Str) -> Page {
@@ -56,21 +63,21 @@ fn Paper.page(self, sheet: [Appearance], numbering: Str) -> Page {
 // in their own rows. With the places that they have in a branch's chart, it's no wider than that.
 fn Paper.guided_page(self, sheet: [Appearance], numbering: Str) -> Page? {
   drawn = sheet.map(box => box.origin)
-  for cards in guides.for_sheet(@deck, drawn) {
+  for cards in guides.for_sheet(@deck, drawn, most_boxes) {
     guide = cards.map(at => @shape_among(cards, at))
 
     // The branch's own key may be shorter than this one.
     if not @may_fit(guide, key_height: 0) { continue }
     placed = layout.lay_out_as_in(guide, @shapes(sheet), drawn.map(at => place_in(cards, at)))
     page = @page_with(placed, sheet, numbering)
-    if page.is_a3() { return page }
+    if is_a3(page) { return page }
   }
 
   none
 }
 
 fn Paper.shape_among(self, cards: [Size], at: Size) -> Shape {
-  in_deck = shape(@deck.cards[at], @all_faces[at])
+  in_deck = chart.shape(@deck.cards[at], @all_faces[at])
   Shape { ..in_deck, owners: in_deck.owners.map(owner => place_in(cards, owner)) }
 }
 
@@ -79,7 +86,7 @@ fn place_in(guide: [Size], card: Size) -> Size {
 }
 
 fn Paper.shapes(self, sheet: [Appearance]) -> List<Shape> {
-  sheet.map(box => shape(box.card, @face(box)))
+  sheet.map(box => chart.shape(box.card, @face(box)))
 }
 
 fn Paper.page_with(self, placed: Layout, sheet: [Appearance], numbering: Str) -> Page {
@@ -89,7 +96,7 @@ fn Paper.page_with(self, placed: Layout, sheet: [Appearance], numbering: Str) ->
 
   // The number goes in the gap below the heading, so that a chart that just fits isn't cut for it.
   page.parts.push(Style.heading.draw(numbering, margin, page.y, faces.ink))
-  page.add_body(diagram(cards, shown, placed), placed.size, @key.with_stack_lists(shown))
+  page.add_body(chart.diagram(cards, shown, placed), placed.size, @key.with_stack_lists(shown))
   page
 }
 

@@ -148,3 +148,29 @@ pub fn expect_listed_order(group: Group, seen: Picture) {
     .filter(at => not is_movable[at])
   for _, siblings in from_left.group_by(at => holders[at]) { expect siblings.is_sorted() }
 }
+
+// A box's <title> only shows under a pointer, so this goes by the words that are printed.
+pub fn expect_each_company_named(assessment: Assessment, seen: Picture) {
+  legend = seen.legend.lines.join(" ") + " Stack "
+  var stack_count = 0
+  for box in seen.boxes {
+    first = assessment.group.companies.first_where(company => company.name == box.names[0])
+      else panic("a box names a listed company")
+    words = box.words.replace(" | ", " ")
+    if box.names.size == 1 {
+      expect words.starts_with("{first.name} {first.note}")
+      continue
+    }
+
+    stack_count += 1
+    count = "{box.names.size} hotel companies"
+    note = if first.note.is_empty() { "" } else { "{first.note} · " }
+    expect words.starts_with("{count} {note}Stack {stack_count} ")
+    expect legend.contains(
+      "Stack {stack_count}: {count}, each held as shown {box.names.join("; ")} Stack "
+    )
+  }
+
+  expect seen.boxes.flat_map(box => box.names).sorted()
+    == assessment.group.companies.map(company => company.name).sorted()
+}

@@ -4,6 +4,7 @@ import ./fraction { Fraction }
 import ./group { Company, Group, Holding }
 import ./interest { Assessment }
 import ./listing
+import ./paper { Paper }
 import ./sheets { Deck }
 import ./stacks
 
@@ -123,3 +124,11 @@ pub fn assess(text: Str) -> Assessment {
 }
 
 pub fn deck_of(group: Group) -> Deck { Deck(stacks.fold(group), group.parent) }
+
+// Draws the sheets for these homes, whether or not they fit.
+pub fn sheets_with(assessment: Assessment, homes: [Int]) -> List<Text> {
+  deck = deck_of(assessment.group)
+  paper = Paper(assessment, none, deck)
+  count = homes.max() else 0
+  List.filled_by(count, at => paper.svg(deck.sheet(homes, at + 1), at + 1, count))
+}
