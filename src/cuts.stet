@@ -11,11 +11,11 @@ pub fn choose_homes(assessment: Assessment, deck: Deck, paper: Paper) -> List<In
   followers = all.filter(at => pieces.is_follower(deck, at))
   first_peers = layers.first_peers(deck.cards.map(card => card.holders()))
   cutter = Cutter { deck, paper, followers, first_peers }
-  if cutter.fits(all) { return cutter.homes([all]) }
+  if cutter.can_share_sheet(all) { return cutter.homes([all]) }
 
   is_outsider = deck.cards.map(card => assessment.standing(card.members[0]) is :outside)
   var drafts = List<Draft>()
-  for piece in pieces.divide(deck, is_outsider, cards => cutter.fits_alone(cards)) {
+  for piece in pieces.divide(deck, is_outsider, family => cutter.can_stay_whole(family)) {
     cutter.place(piece, edit drafts)
   }
 
@@ -60,10 +60,10 @@ fn Cutter.find_room(self, piece: Piece, box_count: Int, edit drafts: [Draft]) ->
     has_holder = piece.holder is some(holder) and draft.drawn.has(holder)
     has_own_card = piece.cards.any(card => draft.drawn.has(card))
     if not (has_holder or has_own_card or at == last) { continue }
-    if @fits(draft.load.cards() + copy piece.cards) { return at }
+    if @can_share_sheet(draft.load.cards() + copy piece.cards) { return at }
 
     // A card that's too large for any sheet says nothing about the room on this one.
-    if piece.cards.size > 1 or @fits(piece.cards) { draft.too_many = box_count }
+    if piece.cards.size > 1 or @can_share_sheet(piece.cards) { draft.too_many = box_count }
   }
 
   none
@@ -76,7 +76,7 @@ fn Cutter.settled_homes(self, take loads: List<Load>) -> List<Int> {
     homes = @homes(loads.map(load => load.cards()))
     var next = List<Load>()
     for at, load in loads {
-      if load.cards().size == 1 or @paper.fits_somehow(@deck.sheet(homes, at + 1)) {
+      if load.cards().size == 1 or @paper.fits(@deck.sheet(homes, at + 1)) {
         next.push(load)
       } else {
         next.append(load.split())
@@ -88,15 +88,16 @@ fn Cutter.settled_homes(self, take loads: List<Load>) -> List<Int> {
   }
 }
 
-fn Cutter.fits(self, cards: [Size]) -> Bool {
+// Whether to put these cards on one sheet. This is asked often, so it doesn't search for a guide.
+fn Cutter.can_share_sheet(self, cards: [Size]) -> Bool {
   if cards.size > most_boxes { return false }
   sheet = @trial(cards)
-  @keeps_listed_order(sheet) and @paper.fits(sheet)
+  @keeps_listed_order(sheet) and @paper.fits_unguided(sheet)
 }
 
-// A family is worth more of a search than a chance to share a sheet is.
-fn Cutter.fits_alone(self, family: [Size]) -> Bool {
-  family.size <= most_boxes and @paper.fits_somehow(@trial(family))
+// Whether a family fits on a sheet of its own. Avoiding a cut is worth the search for a guide.
+fn Cutter.can_stay_whole(self, family: [Size]) -> Bool {
+  family.size <= most_boxes and @paper.fits(@trial(family))
 }
 
 // A repeated card hangs from nothing, so the layout can't keep its place among peers that do.

@@ -1,4 +1,8 @@
 // Draws part of a chart on a sheet of A3 paper.
+//
+// A sheet is first laid out unguided, as a chart of its own. That has its repeated holders in the
+// top row, where they may need more width than in their own rows. So if it's too large, it's tried
+// with the places that its boxes have in a guide, where it's no wider than that guide.
 import ./chart { Page, margin }
 import ./faces { Face }
 import ./guides
@@ -26,54 +30,67 @@ pub fn Paper.new(assessment: Assessment, given_title: Text?, deck: Deck) -> Pape
   Paper { deck, title, heading, key, all_faces }
 }
 
-// Whether the sheet fits when it's laid out by itself.
-pub fn Paper.fits(self, sheet: [Appearance]) -> Bool {
-  @may_fit(@shapes(sheet), @key.size.height) and is_a3(@page(sheet, ""))
-}
+// Whether `svg` gives an A3 sheet.
+pub fn Paper.fits(self, sheet: [Appearance]) -> Bool { @try_both_ways(sheet, "") is :on_a3(_) }
 
-// Whether `svg` gives an A3 sheet. This takes longer than `fits` to say no.
-pub fn Paper.fits_somehow(self, sheet: [Appearance]) -> Bool {
-  @fits(sheet) or @guided_page(sheet, "") is not none
-}
-
-// Most charts that don't fit can be ruled out without the search that a layout takes.
-fn Paper.may_fit(self, boxes: [Shape], key_height: Int) -> Bool {
-  least = layout.least_size(boxes)
-  least.width <= @heading.width and least.height <= sheet_height - @heading.y - key_height
+// Whether the sheet fits with no need of a guide. This is quicker than `fits` to say no.
+pub fn Paper.fits_unguided(self, sheet: [Appearance]) -> Bool {
+  @try_unguided(sheet, "") is :on_a3(_)
 }
 
 // A sheet is never smaller than the paper, so that a set prints at one scale.
 pub fn Paper.svg(self, sheet: [Appearance], number: Int, count: Int) -> Text {
   numbering = "Sheet {number} of {count}"
-  var page = @page(sheet, numbering)
-  if not is_a3(page) and @guided_page(sheet, numbering) is some(guided) { page = guided }
+  var page = match @try_both_ways(sheet, numbering) {
+    :on_a3(drawn) | :too_large(drawn) => drawn
+    :ruled_out => @draw(sheet, layout.lay_out(@shapes(sheet)), numbering)
+  }
+
   page.y = max(page.y, sheet_height - margin)
   page.document(@title).xml()
 }
 
-fn is_a3(page: Page) -> Bool {
-  page.size().width <= sheet_width and page.size().height <= sheet_height
+// How a try at fitting a sheet ended. One that's ruled out is too large as well, but wasn't drawn.
+type Outcome = on_a3(Page) | too_large(Page) | ruled_out
+
+// A sheet that no guide can fit on A3 stays unguided.
+fn Paper.try_both_ways(self, sheet: [Appearance], numbering: Str) -> Outcome {
+  unguided = @try_unguided(sheet, numbering)
+  if unguided is :on_a3(_) { return unguided }
+  if @try_guides(sheet, numbering) is some(page) { :on_a3(page) } else { unguided }
 }
 
-fn Paper.page(self, sheet: [Appearance], numbering: Str) -> Page {
-  @page_with(layout.lay_out(@shapes(sheet)), sheet, numbering)
+fn Paper.try_unguided(self, sheet: [Appearance], numbering: Str) -> Outcome {
+  shapes = @shapes(sheet)
+  if @rules_out(shapes, @key.size.height) { return :ruled_out }
+  page = @draw(sheet, layout.lay_out(shapes), numbering)
+  if is_a3(page) { :on_a3(page) } else { :too_large(page) }
 }
 
-// By itself, a sheet has its repeated holders in the top row, where they may need more width than
-// in their own rows. With the places that they have in a branch's chart, it's no wider than that.
-fn Paper.guided_page(self, sheet: [Appearance], numbering: Str) -> Page? {
+// Returns the page from the first guide that fits the sheet on A3.
+fn Paper.try_guides(self, sheet: [Appearance], numbering: Str) -> Page? {
   drawn = sheet.map(box => box.origin)
   for cards in guides.for_sheet(@deck, drawn, most_boxes) {
     guide = cards.map(at => @shape_among(cards, at))
 
     // The branch's own key may be shorter than this one.
-    if not @may_fit(guide, key_height: 0) { continue }
+    if @rules_out(guide, key_height: 0) { continue }
     placed = layout.lay_out_as_in(guide, @shapes(sheet), drawn.map(at => place_in(cards, at)))
-    page = @page_with(placed, sheet, numbering)
+    page = @draw(sheet, placed, numbering)
     if is_a3(page) { return page }
   }
 
   none
+}
+
+// Most charts that don't fit can be ruled out without the search that a layout takes.
+fn Paper.rules_out(self, shapes: [Shape], key_height: Int) -> Bool {
+  least = layout.least_size(shapes)
+  least.width > @heading.width or least.height > sheet_height - @heading.y - key_height
+}
+
+fn is_a3(page: Page) -> Bool {
+  page.size().width <= sheet_width and page.size().height <= sheet_height
 }
 
 fn Paper.shape_among(self, cards: [Size], at: Size) -> Shape {
@@ -89,7 +106,8 @@ fn Paper.shapes(self, sheet: [Appearance]) -> List<Shape> {
   sheet.map(box => chart.shape(box.card, @face(box)))
 }
 
-fn Paper.page_with(self, placed: Layout, sheet: [Appearance], numbering: Str) -> Page {
+// Puts the boxes where they were placed, on a page that's as large as they need.
+fn Paper.draw(self, sheet: [Appearance], placed: Layout, numbering: Str) -> Page {
   cards = sheet.map(box => box.card)
   shown = sheet.map(box => @face(box))
   var page = Page { ..@heading, width: max(@heading.width, placed.size.width) }

@@ -37,7 +37,9 @@ test "a sheet has the chart's heading, key and stack numbers, and its own refere
 test "a chart that's narrow enough for a sheet needs no more height there" (plan: GroupPlan) {
   assessment = Assessment(plan.build(), fraction.of(1, 2))
   deck = samples.deck_of(assessment.group)
-  page = Paper(assessment, none, deck).page(deck.sheet(deck.cards.map(_ => 1), 1), "")
+  paper = Paper(assessment, none, deck)
+  sheet = deck.sheet(deck.cards.map(_ => 1), 1)
+  page = paper.draw(sheet, layout.lay_out(paper.shapes(sheet)), "")
   whole = read_svg(chart.svg(assessment, none)).size
   expect page.size().width == max(whole.width, 1650)
   expect whole.width > 1650 or page.size().height <= whole.height
