@@ -36,73 +36,97 @@ pub fn lay_out_as_in(guide: [Shape], shapes: [Shape], places: [Size]) -> Layout 
   finish(shapes, Plan(guide).only(shapes, places))
 }
 
-// All that's decided before any heights are: what's in each row, and how far along it is.
-type Plan { nodes: List<Node>, rows: List<List<Size>>, columns: Columns }
+// A box or a waypoint, once it has a row and a column. For each line that reaches it, `above` has
+// that line's stop in the row above, and `ports` has the x where it arrives.
+type Stop { row: Size, width: Int, center: Int, above: List<Size>, ports: List<Int> }
+
+// All that's decided before any heights are. The first `box_count` stops are the boxes, and the
+// rest are waypoints. Each of `rows` has its stops from left to right.
+type Plan { stops: List<Stop>, box_count: Size, rows: List<List<Size>> }
 
 fn Plan.new(shapes: [Shape]) -> Plan {
   nodes = layers.build(shapes.map(shape => shape.owners), shapes.map(shape => shape.is_outsider))
   order = ordering.arrange(nodes)
-  Plan { columns: Columns.new(shapes, nodes, order), nodes, rows: order.rows }
+  Plan { stops: choose_columns(shapes, nodes, order), box_count: shapes.size, rows: order.rows }
 }
 
 // Keeps the boxes at `places`, and the lines to those whose shapes have owners.
 fn Plan.only(self, shapes: [Shape], places: [Size]) -> Plan {
-  var kept = copy places, nodes = List<Node>()
-  while nodes.size < kept.size {
-    at = nodes.size
-    node = @nodes[kept[at]]
-    owners = if at < shapes.size { shapes[at].owners } else { node.owners }
-    var above = List<Size>()
-    if owners.size == node.owners.size {
-      for upper in node.above {
-        kept.push_unique(upper)
-        above.push(kept.find(upper) else panic("it was just added"))
-      }
-    }
+  boxes = List.filled_by(shapes.size, at => {
+    box = Stop { ..@stops[places[at]], width: shapes[at].width() }
+    if shapes[at].owners.is_empty() { Stop { ..box, above: [], ports: [] } } else { box }
+  })
 
-    nodes.push(Node { row: node.row, first_peer: at, above, owners })
+  waypoints = boxes.flat_map(box => @waypoints_above(box))
+  kept = copy places + waypoints
+  var stops = boxes + waypoints.map(at => @stops[at])
+  for edit stop in stops {
+    stop.above = stop.above.map(upper => kept.find(upper) else panic("a line's owner is kept"))
   }
 
-  var widths = shapes.map(shape => shape.width())
-  widths.grow_to(kept.size, 0)
-  left_edge =
-    List.filled_by(kept.size, at => @columns.centers[kept[at]] - widths[at] / 2).min() else 0
-  columns = Columns {
-    widths,
-    centers: kept.map(node => @columns.centers[node] - left_edge),
-    ports: kept.map(node => @columns.ports[node].map(port => port - left_edge)),
+  Plan {
+    stops,
+    box_count: shapes.size,
+    rows: @rows.map(row => row.filter_map(at => kept.find(at))),
   }
-
-  Plan { nodes, rows: @rows.map(row => row.filter_map(node => kept.find(node))), columns }
 }
 
-fn finish(shapes: [Shape], plan: Plan) -> Layout {
-  Plan { nodes, rows, columns } = plan
-  levels = Levels.new(shapes, nodes, rows, columns)
+fn Plan.is_box(self, stop: Size) -> Bool { stop < @box_count }
+
+// Returns the waypoints on all the lines from a box's owners.
+fn Plan.waypoints_above(self, box: Stop) -> List<Size> {
+  var waypoints = List<Size>()
+  for last_stop in box.above {
+    var upper = last_stop
+    while not @is_box(upper) {
+      waypoints.push(upper)
+      upper = @stops[upper].above[0]
+    }
+  }
+
+  waypoints
+}
+
+fn Plan.shift_to_left_edge(edit self) {
+  left_edge = @stops.map(stop => stop.center - stop.width / 2).min() else 0
+  for edit stop in @stops {
+    stop.center -= left_edge
+    for edit port in stop.ports { port -= left_edge }
+  }
+}
+
+fn finish(shapes: [Shape], take plan: Plan) -> Layout {
+  plan.shift_to_left_edge()
+  levels = Levels.new(shapes, plan)
 
   var boxes = List<Placed>()
   for at, shape in shapes {
-    (top, bottom) = levels.rows[nodes[at].row]
-    width = columns.widths[at]
-    frame = Rect { x: columns.centers[at] - width / 2, y: top, width, height: bottom - top }
+    stop = plan.stops[at]
+    (top, bottom) = levels.rows[stop.row]
+    frame = Rect {
+      x: stop.center - stop.width / 2,
+      y: top,
+      width: stop.width,
+      height: bottom - top,
+    }
+
     lines = List.filled_by(shape.labels.size, line => {
       size = shape.labels[line]
-      x = columns.ports[at][line] - size.width / 2
       label = Rect {
-        x,
+        x: stop.ports[line] - size.width / 2,
         y: top - label_margin - size.height,
         width: size.width,
         height: size.height,
       }
 
-      Line { corners: trace_line(nodes, columns, levels, at, line), label }
+      Line { corners: trace_line(plan, levels, stop, line), label }
     })
 
     boxes.push(Placed { frame, lines })
   }
 
-  width = List.filled_by(nodes.size, at => columns.centers[at] + columns.widths[at] / 2).max()
-  Layout { size: Extent { width: width else 0, height: levels.rows.last()?.1 else 0 }, boxes }
+  width = plan.stops.map(stop => stop.center + stop.width / 2).max() else 0
+  Layout { size: Extent { width, height: levels.rows.last()?.1 else 0 }, boxes }
 }
 
 // Quickly finds a size that `lay_out` can't go below, from just what's in each row.
@@ -124,27 +148,24 @@ pub fn least_size(shapes: [Shape]) -> Extent {
   }
 }
 
-// For each node: its width, its center, and where each line from above reaches it.
-type Columns { widths: List<Int>, centers: List<Int>, ports: List<List<Int>> }
-
-fn Columns.new(shapes: [Shape], nodes: [Node], order: Order) -> Columns {
+fn choose_columns(shapes: [Shape], nodes: [Node], order: Order) -> List<Stop> {
   var widths = shapes.map(shape => shape.width())
   var offsets = List.filled_by(shapes.size, at => shapes[at].port_offsets(nodes[at], order))
   widths.grow_to(nodes.size, 0)
   offsets.grow_to(nodes.size, [0])
 
   steps = spacing.solve(nodes.size, gaps(nodes, order, widths), pulls(nodes, shapes.size, offsets))
-  left_edge = List.filled_by(nodes.size, at => steps[at] * grid - widths[at] / 2).min() else 0
-  centers = steps.map(step => step * grid - left_edge)
-  ports = List.filled_by(nodes.size, at => {
-    List.filled_by(offsets[at].size, line => {
+  centers = steps.map(step => step * grid)
+  List.filled_by(nodes.size, at => {
+    node = nodes[at]
+    ports = List.filled_by(offsets[at].size, line => {
       port = centers[at] + offsets[at][line]
-      stem = centers[nodes[at].above[line]]
+      stem = centers[node.above[line]]
       if (port - stem).abs() < grid { stem } else { port }  // This straightens a tiny jog.
     })
-  })
 
-  Columns { widths, centers, ports }
+    Stop { row: node.row, width: widths[at], center: centers[at], above: node.above, ports }
+  })
 }
 
 // It leaves room for the labels, even if two ports move half a grid step toward each other.
@@ -201,18 +222,18 @@ fn pulls(nodes: [Node], box_count: Size, port_offsets: [List<Int>]) -> List<Pull
   all
 }
 
-// The top and bottom of each row, and for each node, where its lines run sideways below it.
+// The top and bottom of each row, and for each stop, where its lines run sideways below it.
 type Levels { rows: List<(Int, Int)>, bus_levels: List<Int> }
 
-fn Levels.new(shapes: [Shape], nodes: [Node], rows: [List<Size>], columns: Columns) -> Levels {
-  var drops = List.filled(nodes.size, List<Int>())
-  for at, node in nodes {
-    for line, upper in node.above { drops[upper].push(columns.ports[at][line]) }
+fn Levels.new(shapes: [Shape], plan: Plan) -> Levels {
+  var drops = List.filled(plan.stops.size, List<Int>())
+  for stop in plan.stops {
+    for line, upper in stop.above { drops[upper].push(stop.ports[line]) }
   }
 
-  var levels = Levels { rows: [], bus_levels: List.filled(nodes.size, 0) }, y = 0
-  for row in rows {
-    boxes = row.filter(node => node < shapes.size).map(box => shapes[box])
+  var levels = Levels { rows: [], bus_levels: List.filled(plan.stops.size, 0) }, y = 0
+  for row in plan.rows {
+    boxes = row.filter(stop => plan.is_box(stop)).map(box => shapes[box])
     if boxes.flat_map(box => box.labels.map(label => label.height)).max() is some(tallest) {
       y += tallest + 2 * label_margin
     } else if y > 0 and not boxes.is_empty() {
@@ -223,8 +244,8 @@ fn Levels.new(shapes: [Shape], nodes: [Node], rows: [List<Size>], columns: Colum
     levels.rows.push((y, bottom))
 
     y = bottom
-    holders = row.filter(node => not drops[node].is_empty())
-    for at, track in tracks.assign(holders.map(node => Bus(columns.centers[node], drops[node]))) {
+    holders = row.filter(stop => not drops[stop].is_empty())
+    for at, track in tracks.assign(holders.map(stop => Bus(plan.stops[stop].center, drops[stop]))) {
       level = bottom + stem_length + track * track_pitch
       levels.bus_levels[holders[at]] = level
       y = max(y, level)
@@ -235,27 +256,21 @@ fn Levels.new(shapes: [Shape], nodes: [Node], rows: [List<Size>], columns: Colum
 }
 
 // Follows one of a box's lines up through its waypoints, and returns the corners from the top.
-fn trace_line(
-  nodes: [Node],
-  columns: Columns,
-  levels: Levels,
-  box: Size,
-  line: Size,
-) -> List<Point> {
-  var x = columns.ports[box][line], upper = nodes[box].above[line]
-  var corners: List<Point> = [Point { x, y: levels.rows[nodes[box].row].0 }]
+fn trace_line(plan: Plan, levels: Levels, box: Stop, line: Size) -> List<Point> {
+  var x = box.ports[line], upper = box.above[line]
+  var corners: List<Point> = [Point { x, y: levels.rows[box.row].0 }]
   loop {
-    if columns.centers[upper] != x {
+    if plan.stops[upper].center != x {
       y = levels.bus_levels[upper]
       corners.push(Point { x, y })
-      x = columns.centers[upper]
+      x = plan.stops[upper].center
       corners.push(Point { x, y })
     }
 
-    if upper == nodes[box].owners[line] { break }
-    upper = nodes[upper].above[0]
+    if plan.is_box(upper) { break }
+    upper = plan.stops[upper].above[0]
   }
 
-  corners.push(Point { x, y: levels.rows[nodes[upper].row].1 })
+  corners.push(Point { x, y: levels.rows[plan.stops[upper].row].1 })
   corners.reversed()
 }
