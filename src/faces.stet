@@ -25,16 +25,26 @@ const stack_step = 4  // How far each outline of a stack shows behind the one in
 
 pub const least_area = box_width * (Style.name.line_height + 2 * padding + figures_height)
 
-// A stack's number leads to its list of names below the chart. `reference` leads to other sheets.
-// `threshold` is empty unless the company has its own.
+// What a line of a box can be. A `reference` leads to other sheets.
+pub table LineKind | style: Style | is_strong: Bool {
+  heading          | :name        | true
+  note             | :small       | false
+  threshold        | :figure      | true
+  reference        | :figure      | false
+}
+
+pub data Line { kind: LineKind, text: Text }
+
+fn wrapped(kind: LineKind, words: Str) -> List<Line> {
+  kind.style.wrap(words, box_width - 2 * padding).map(text => Line { kind, text })
+}
+
+// A stack's number leads to its list of names below the chart. `lines` go above the figures.
 pub data Face {
   standing: Standing,
   stack_number: Int?,
   names: List<Text>,
-  heading: List<Text>,
-  note: List<Text>,
-  threshold: List<Text>,
-  reference: List<Text> = [],
+  lines: List<Line>,
   stake: Text,
   votes: Text,
 }
@@ -64,27 +74,25 @@ fn Face.new(card: Card, stack_number: Int?, assessment: Assessment) -> Face {
     standing: assessment.standing(first),
     stack_number,
     names: card.members.map(member => assessment.group.companies[member].name),
-    heading: Style.name.wrap(heading, box_width - 2 * padding),
-    note: Style.small.wrap(note, box_width - 2 * padding),
-    threshold: Style.figure.wrap(threshold else "", box_width - 2 * padding),
+    lines: wrapped(:heading, heading)
+      + wrapped(:note, note)
+      + wrapped(:threshold, threshold else ""),
     stake: percent.text(assessment.interests[first].stake),
     votes: percent.text(assessment.interests[first].votes),
   }
 }
 
 pub fn Face.with_reference(self, reference: Str) -> Face {
-  Face { ..self, reference: Style.figure.wrap(reference, box_width - 2 * padding) }
+  Face { ..self, lines: @lines + wrapped(:reference, reference) }
 }
+
+pub fn Face.has_own_threshold(self) -> Bool { @lines.any(line => line.kind is :threshold) }
 
 pub fn Face.size(self) -> Extent {
   Extent { width: box_width, height: @words_height() + 2 * padding + @footer_height() }
 }
 
-fn Face.words_height(self) -> Int {
-  @heading.size * Style.name.line_height
-    + @note.size * Style.small.line_height
-    + (@threshold.size + @reference.size) * Style.figure.line_height
-}
+fn Face.words_height(self) -> Int { @lines.sum(line => line.kind.style.line_height) }
 
 fn Face.footer_height(self) -> Int {
   figures_height + if @standing.is_flagged() { banner_height } else { 0 }
@@ -103,24 +111,10 @@ pub fn Face.draw(self, frame: Rect) -> Html {
   center = frame.x + frame.width / 2
   footer = frame.y + frame.height - @footer_height()
   var y = (frame.y + footer - @words_height()) / 2 + 2
-  for line in @heading {
-    parts.push(Style.name.draw(line, center, y, strong, :middle))
-    y += Style.name.line_height
-  }
-
-  for line in @note {
-    parts.push(Style.small.draw(line, center, y, soft, :middle))
-    y += Style.small.line_height
-  }
-
-  for line in @threshold {
-    parts.push(Style.figure.draw(line, center, y, strong, :middle))
-    y += Style.figure.line_height
-  }
-
-  for line in @reference {
-    parts.push(Style.figure.draw(line, center, y, soft, :middle))
-    y += Style.figure.line_height
+  for line in @lines {
+    color = if line.kind.is_strong { strong } else { soft }
+    parts.push(line.kind.style.draw(line.text, center, y, color, :middle))
+    y += line.kind.style.line_height
   }
 
   if @standing is :parent | :outside {

@@ -89,7 +89,7 @@ fn meanings(assessment: Assessment, all_faces: [Face], width: Int) -> List<Entry
     entries.push(Entry(interest.describe(standing), words, width, standing))
   }
 
-  if all_faces.any(face => not face.threshold.is_empty()) {
+  if all_faces.any(face => face.has_own_threshold()) {
     words = "A box's own threshold replaces the general {threshold}, for its votes and its stake."
     entries.push(Entry("Own threshold", words, width))
   }
