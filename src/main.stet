@@ -62,7 +62,7 @@ fn complain(exit_code: u8, reasons: [Text]) -> u8 {
 fn run(command: Command) fails Failure {
   // What's drawn or listed is the chosen part of the assessment of the listing that was read.
   claim before listing.parse(text) {
-    any read_input(_, _) returned input { input == text }
+    any read_bytes(_) returned bytes { bytes == text.bytes }
   }
 
   claim before assess(listed, _) { listing.parse returned listed }
@@ -71,24 +71,34 @@ fn run(command: Command) fails Failure {
   claim before report.table_text(assessment) { chosen_part returned assessment }
   claim before atlas.draw(assessment, _) { chosen_part returned assessment }
 
-  :chart(file, choices) | :table(file, choices) | :sheets(file, choices) = command
-  if command is :sheets(_, _) and choices.out is none {
-    fail Failure.cannot_start("sheets needs a folder: pass -o FOLDER")
+  match command {
+    :chart(file, choices) => {
+      (assessment, title) = load(file, choices)
+      save_or_print(choices.out?.path(), chart.svg(assessment, title))
+    }
+    :table(file, choices) => {
+      (assessment, _) = load(file, choices)
+      save_or_print(choices.out?.path(), report.table_text(assessment))
+    }
+    :sheets(file, choices) => {
+      out = choices.out else fail Failure.cannot_start("sheets needs a folder: pass -o FOLDER")
+      (assessment, title) = load(file, choices)
+      save_atlas(out.path(), atlas.draw(assessment, title))
+    }
   }
+}
 
-  text = read_input(file, choices.out)
+// Returns the part of the group that's to be shown, and the listing's title.
+fn load(file: cli.FileOrDash, choices: Choices) -> (Assessment, Text?) fails Failure {
+  bytes = read_bytes(file)
+  if choices.out is some(out) { refuse_to_overwrite(out.path(), bytes) }
+
+  text = bytes.into_text() else fail Failure.refused(["the listing isn't UTF-8 text"])
   listed = listing.parse(text) catch mistakes {
     fail Failure.refused(mistakes.all.map(found => "line {found.line}: {found.problem.message()}"))
   }
 
-  assessment = chosen_part(assess(listed, choices), choices.branch)
-  out = choices.out?.path()
-  match command {
-    :chart(_, _) => save_or_print(out, chart.svg(assessment, listed.title))
-    :table(_, _) => save_or_print(out, report.table_text(assessment))
-    :sheets(_, _) =>
-      save_atlas(out else panic("it was checked above"), atlas.draw(assessment, listed.title))
-  }
+  (chosen_part(assess(listed, choices), choices.branch), listed.title)
 }
 
 fn save_or_print(out: Path?, output: Str) fails Failure {
@@ -111,20 +121,17 @@ fn save_atlas(out: Path, drawn: atlas.Atlas) fails Failure {
   save_or_print(none, drawn.index)
 }
 
-fn read_input(file: cli.FileOrDash, out: cli.File?) -> Text fails Failure {
-  (bytes, is_output) = read_bytes(file, out) catch e { fail Failure.cannot_start("{e}") }
-  if is_output {
-    fail Failure.cannot_start("--out would overwrite the listing")
-  }
-
-  bytes.into_text() else fail Failure.refused(["the listing isn't UTF-8 text"])
+fn read_bytes(file: cli.FileOrDash) -> List<u8> fails Failure {
+  io.reader_or_stdin(file.path()).read_all() catch e { fail Failure.cannot_start("{e}") }
 }
 
-// Also returns whether `out` holds them. It goes by contents, since a pipe hides where it's from.
-fn read_bytes(file: cli.FileOrDash, out: cli.File?) -> (List<u8>, Bool) {
-  bytes = io.reader_or_stdin(file.path()).read_all()
-  is_output = not bytes.is_empty() and out is some(output) and has_contents(output.path(), bytes)
-  (bytes, is_output)
+// This goes by contents, since a pipe hides where the listing is from.
+fn refuse_to_overwrite(out: Path, listing_bytes: [u8]) fails Failure {
+  if listing_bytes.is_empty() { return }
+  is_listing = has_contents(out, listing_bytes) catch e { fail Failure.cannot_start("{e}") }
+  if is_listing {
+    fail Failure.cannot_start("--out would overwrite the listing")
+  }
 }
 
 fn has_contents(path: Path, bytes: [u8]) -> Bool {
