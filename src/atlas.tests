@@ -2,7 +2,6 @@
 import random
 import ./branch
 import ./chart
-import ./fraction
 import ./listing
 import ./picture { Panel, Picture, contents, read_svg }
 import ./picture_checks
@@ -129,12 +128,12 @@ fn partners_in(name: Str, count: Size) -> Text {
 }
 
 test "any group's sheets keep the rules" (plan: GroupPlan, twelfths: Twelfths) {
-  _ = checked_homes(Assessment(plan.build(), fraction.of(twelfths, 12)))
+  _ = checked_homes(plan.assess(twelfths))
 }
 
 test "so do a crowded group's, and those of its branch, wherever the parent is" {
   plan = GroupPlan { ..samples.crowded_plan(each(0..6)), parent: each(0, 5) }
-  whole = Assessment(plan.build(), fraction.of(1, 2))
+  whole = plan.assess()
   expect sheet_count(checked_homes(whole)) > 1
   _ = checked_homes(branch.extract(whole, 1))
 }
@@ -145,7 +144,7 @@ test "so do those of a crowded group with own thresholds, and of its branch" {
     if at % 3 == 0 { company.threshold = Twelfths(at % 13) }
   }
 
-  whole = Assessment(plan.build(), fraction.of(1, 2))
+  whole = plan.assess()
   expect sheet_count(checked_homes(whole)) > 1
   _ = checked_homes(branch.extract(whole, 1))
 }
@@ -332,7 +331,7 @@ fn broad_group(seed: Int) -> Assessment {
     }
   }
 
-  Assessment(samples.group_of(count, holdings), fraction.of(1, 2))
+  samples.assess_at_half(samples.group_of(count, holdings))
 }
 
 test "a family whose branch fits on one sheet is whole and on A3 in the set" {

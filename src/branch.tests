@@ -1,4 +1,3 @@
-import ./fraction
 import ./samples { GroupPlan, Twelfths }
 
 // Whether `upper` is `lower`, or holds it directly or indirectly.
@@ -40,11 +39,11 @@ test "a branch has just its own companies, with their holdings and figures" (
   twelfths: Twelfths,
   pick: u8,
 ) {
-  whole = Assessment(plan.build(), fraction.of(twelfths, 12))
+  whole = plan.assess(twelfths)
   expect_branch(whole, Int(pick) % whole.group.companies.size)
 }
 
 test "so has each branch of a crowded group" {
-  whole = Assessment(samples.crowded_plan(each(0..8)).build(), fraction.of(1, 2))
+  whole = samples.crowded_plan(each(0..8)).assess()
   for head in 0..whole.group.companies.size { expect_branch(whole, head) }
 }

@@ -2,7 +2,6 @@ import random
 import ./bidi
 import ./branch
 import ./fraction
-import ./group { Company, Group }
 import ./listing
 import ./percent
 import ./picture { Picture, contents, read_svg }
@@ -12,10 +11,7 @@ import ./picture_checks {
 }
 import ./samples { GroupPlan, Twelfths }
 
-fn chart_of(text: Str) -> Text {
-  listed = listing.parse(text)
-  svg(Assessment(Group(listed.companies, 0), fraction.of(1, 2)), listed.title)
-}
+fn chart_of(text: Str) -> Text { svg(samples.assess(text), listing.parse(text).title) }
 
 // A box or a label, as a reader of the SVG finds it.
 data Drawn { names: List<Text>, words: Text, is_shaded: Bool, has_banner: Bool }
@@ -121,7 +117,7 @@ test "a box gives its own threshold, and the key says that it replaces the gener
 }
 
 test "each box has its own threshold and no other" (plan: GroupPlan, twelfths: Twelfths) {
-  assessment = Assessment(plan.build(), fraction.of(twelfths, 12))
+  assessment = plan.assess(twelfths)
   expect_own_thresholds_shown(assessment, read_svg(svg(assessment, none)))
 }
 
@@ -145,7 +141,7 @@ test "each company is drawn once, with its own figures, shading and labels" (
   twelfths: Twelfths,
 ) {
   general = fraction.of(twelfths, 12)
-  assessment = Assessment(plan.build(), general)
+  assessment = plan.assess(twelfths)
   all = drawn(svg(assessment, none))
   for at, company in assessment.group.companies {
     expect all.sum(each => each.names.count(name => name == company.name)) == 1
@@ -198,7 +194,7 @@ test "each owner's line has its own figure, and is green only if that owner's vo
 }
 
 test "following the lines gives back the holdings" (plan: GroupPlan, twelfths: Twelfths) {
-  assessment = Assessment(plan.build(), fraction.of(twelfths, 12))
+  assessment = plan.assess(twelfths)
   expect_lines_match_holdings(assessment, [read_svg(svg(assessment, none))])
 }
 
@@ -223,7 +219,7 @@ test "just the parent and the companies that it controls are shaded" (
   plan: GroupPlan,
   twelfths: Twelfths,
 ) {
-  assessment = Assessment(plan.build(), fraction.of(twelfths, 12))
+  assessment = plan.assess(twelfths)
   expect_only_control_shaded(assessment, read_svg(svg(assessment, none)))
 }
 
@@ -246,14 +242,13 @@ test "the longest figures and long names stay inside their boxes and labels" {
 }
 
 test "any chart is readable" (plan: GroupPlan, twelfths: Twelfths) {
-  expect_readable(read_svg(svg(Assessment(plan.build(), fraction.of(twelfths, 12)), none)))
+  expect_readable(read_svg(svg(plan.assess(twelfths), none)))
 }
 
 test "long names are printed in full, and so is a long stack's list" {
   long = "Grand Hôtel des Thermes et du Casino de Saint Jean de Luz Exploitation SAS"
   hotels = List.filled_by(30, at => "hotel: Inn {at} | Wales\nholding: {long} | Inn {at} | 100%")
-  listed = listing.parse("company: {long} | {long}\n{hotels.join("\n")}")
-  assessment = Assessment(Group(listed.companies, 0), fraction.of(1, 2))
+  assessment = samples.assess("company: {long} | {long}\n{hotels.join("\n")}")
   seen = read_svg(svg(assessment, none))
   expect seen.boxes.size == 2
   expect_each_company_named(assessment, seen)
@@ -288,7 +283,7 @@ test "a label has two figures even if only rounding makes them look the same" {
 }
 
 test "a crowded chart shows all of that too" {
-  assessment = Assessment(samples.crowded_plan(each(0..8)).build(), fraction.of(1, 2))
+  assessment = samples.crowded_plan(each(0..8)).assess()
   seen = read_svg(svg(assessment, none))
   expect seen.links.any(link => {
     link.stroke.color == faces.gray and seen.boxes[link.held].fill == faces.control_fill
@@ -337,15 +332,13 @@ test "subsidiaries keep their listed order, even if there's a joint venture else
 }
 
 test "companies with the same holders keep their listed order" (plan: GroupPlan) {
-  group = plan.build()
-  expect_listed_order(group, read_svg(svg(Assessment(group, fraction.of(1, 2)), none)))
+  assessment = plan.assess()
+  expect_listed_order(assessment.group, read_svg(svg(assessment, none)))
 }
 
 test "they keep it in a crowded chart too" {
-  // With no hotels, nothing is stacked, so twins get boxes of their own.
-  built = samples.crowded_plan(each(0..8)).build()
-  group = Group(built.companies.map(company => Company { ..company, is_hotel: false }), 0)
-  expect_listed_order(group, read_svg(svg(Assessment(group, fraction.of(1, 2)), none)))
+  group = samples.without_hotels(samples.crowded_plan(each(0..8)).build())
+  expect_listed_order(group, read_svg(svg(samples.assess_at_half(group), none)))
 }
 
 table NameWord  | text: Str {

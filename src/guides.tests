@@ -1,17 +1,12 @@
 import ./branch
-import ./fraction
-import ./group { Company, Group }
-import ./interest { Assessment }
 import ./paper { most_boxes }
 import ./samples { GroupPlan }
 
 test "a card's branch has just the companies that --branch shows" (plan: GroupPlan, pick: u8) {
-  // With no hotels, nothing is stacked, so each card is the company at the same position.
-  built = plan.build()
-  group =
-    Group(built.companies.map(company => Company { ..company, is_hotel: false }), built.parent)
+  // With no stacks, each card is the company at the same position.
+  group = samples.without_hotels(plan.build())
   head = Int(pick) % group.companies.size
-  shown = branch.extract(Assessment(group, fraction.of(1, 2)), head).group.companies
+  shown = branch.extract(samples.assess_at_half(group), head).group.companies
   guide = branch_of(samples.deck_of(group), head, most_boxes)
   expect guide.map(cards => cards.map(at => group.companies[at].name))
     == if shown.size > most_boxes { none } else { shown.map(company => company.name) }

@@ -1,4 +1,3 @@
-import ./fraction
 import ./layout { Extent }
 import ./picture { contents, read_svg }
 import ./picture_checks { expect_each_company_named }
@@ -35,7 +34,7 @@ test "a sheet has the chart's heading, key and stack numbers, and its own refere
 }
 
 test "a chart that's narrow enough for a sheet needs no more height there" (plan: GroupPlan) {
-  assessment = Assessment(plan.build(), fraction.of(1, 2))
+  assessment = plan.assess()
   deck = samples.deck_of(assessment.group)
   paper = Paper(assessment, none, deck)
   sheet = deck.sheet(deck.cards.map(_ => 1), 1)

@@ -43,6 +43,11 @@ pub fn GroupPlan.build(self) -> Group {
   Group(companies, Int(@parent) % companies.size) catch _ { panic("a plan is valid") }
 }
 
+// The general threshold is 50%, unless another is given.
+pub fn GroupPlan.assess(self, threshold: Twelfths = 6) -> Assessment {
+  Assessment(@build(), fraction.of(threshold, 12))
+}
+
 fn CompanyPlan.holdings_among(self, earlier: Int) -> List<Holding> {
   if earlier == 0 { return [] }
   var holdings = List<Holding>(), shares_left: u8 = 12, votes_left: u8 = 12
@@ -117,10 +122,18 @@ pub fn with_threshold(group: Group, at: Size, threshold: Fraction) -> Group {
   Group(companies, group.parent) catch _ { panic("the holdings are the same") }
 }
 
+// With no hotels, nothing is stacked, so each company has a box of its own.
+pub fn without_hotels(group: Group) -> Group {
+  companies = group.companies.map(company => Company { ..company, is_hotel: false })
+  Group(companies, group.parent) catch _ { panic("the holdings are the same") }
+}
+
+pub fn assess_at_half(group: Group) -> Assessment { Assessment(group, fraction.of(1, 2)) }
+
 // Assesses a listing at 50%. If it names no parent, that's its first company.
 pub fn assess(text: Str) -> Assessment {
   listed = listing.parse(text)
-  Assessment(Group(listed.companies, listed.parent else 0), fraction.of(1, 2))
+  assess_at_half(Group(listed.companies, listed.parent else 0))
 }
 
 pub fn deck_of(group: Group) -> Deck { Deck(stacks.fold(group), group.parent) }

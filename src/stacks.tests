@@ -1,12 +1,8 @@
-import ./fraction
-import ./interest { Assessment }
-import ./listing
 import ./samples { GroupPlan }
 
 // Returns the names in each box, for a parent P, a partner Q and the hotels A and B.
 fn boxes(more_lines: Str) -> List<Text> {
-  listed = listing.parse("company: P\ncompany: Q\n{more_lines}")
-  group = Group(listed.companies, listed.parent else 0)
+  group = samples.assess("company: P\ncompany: Q\n{more_lines}").group
   fold(group).map(card => card.members.map(at => group.companies[at].name).join("+"))
 }
 
@@ -46,7 +42,7 @@ test "a hotel that holds something keeps its own box" {
 
 test "every company is in one box, which has its holdings and its figures" (plan: GroupPlan) {
   group = plan.build()
-  interests = Assessment(group, fraction.of(1, 2)).interests
+  interests = samples.assess_at_half(group).interests
   cards = fold(group)
   expect cards.flat_map(card => card.members).sorted()
     == List<Size>.filled_by(group.companies.size, at => at)
