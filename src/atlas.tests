@@ -62,6 +62,7 @@ fn checked_homes(assessment: Assessment) -> Map<Text, Int> {
     picture_checks.expect_own_thresholds_shown(assessment, seen)
     picture_checks.expect_readable(seen)
     picture_checks.expect_listed_order(assessment.group, seen)
+    picture_checks.expect_stacks_listed(seen)
     expect_boxes_as_on_chart(seen, whole)
     expect_references(assessment, seen, at + 1, homes)
     if not is_a3(seen) {
@@ -78,17 +79,10 @@ fn home_of(homes: Map<Text, Int>, name: Str) -> Int { homes.get(name) else panic
 fn sheet_count(homes: Map<Text, Int>) -> Int { Set.of(homes.values()).size }
 
 fn expect_boxes_as_on_chart(seen: Picture, whole: Picture) {
-  legend = seen.legend.lines.join(" ") + " Stack "
-  expect legend.count("each held as shown") == seen.boxes.count(box => box.names.size > 1)
   for box in seen.boxes {
     usual =
       whole.boxes.first_where(other => other.names == box.names) else panic("no stack is split")
-    words = split_words(box).1
-    expect words == split_words(usual).1 and box.fill == usual.fill
-    if words.cut_text("Stack ").1 is some(rest) {
-      heading = "Stack {rest.cut(' ').0}: {box.names.size} hotel companies, each held as shown"
-      expect legend.contains("{heading} {box.names.join("; ")} Stack ")
-    }
+    expect split_words(box).1 == split_words(usual).1 and box.fill == usual.fill
   }
 }
 

@@ -4,7 +4,7 @@ import ./branch
 import ./fraction
 import ./listing
 import ./percent
-import ./picture { Picture, contents, read_svg }
+import ./picture { contents, read_svg }
 import ./picture_checks {
   expect_lines_match_holdings, expect_listed_order, expect_only_control_shaded, expect_readable,
   expect_each_company_named, expect_own_thresholds_shown, is_washed, traced,
@@ -13,20 +13,8 @@ import ./samples { GroupPlan, Twelfths }
 
 fn chart_of(text: Str) -> Text { svg(samples.assess(text), listing.parse(text).title) }
 
-// A box or a label, as a reader of the SVG finds it.
-data Drawn { names: List<Text>, words: Text, is_shaded: Bool, has_banner: Bool }
-
-fn drawn(source: Str) -> List<Drawn> {
-  contents(source, "g").filter(inner => inner.starts_with("<")).map(inner => Drawn {
-    names: contents(inner, "title").flat_map(title => title.lines().map(name => copy name)),
-    words: contents(inner, "text").join(" | "),
-    is_shaded: inner.contains("fill=\"{faces.control_fill}\""),
-    has_banner: inner.contains("ake, no control<") or inner.contains(", low stake<"),
-  })
-}
-
 test "each box and each label says what it should" {
-  source = chart_of("""
+  seen = read_svg(chart_of("""
     company: Top | England
     company: Partner
     company: Venture
@@ -36,16 +24,19 @@ test "each box and each label says what it should" {
     holding: Partner | Venture | 60% | 1/3
     holding: Venture | A | 25%
     holding: Venture | B | 25%
-    """)
+    """))
 
-  expect drawn(source).map(each => (each.words[..], each.is_shaded)) == [
+  expect seen.boxes.map(box => (box.words[..], box.is_shaded())) == [
     ("Top | England | Parent", false),
     ("Partner | Outside the group", false),
     ("Venture | Stake 40% | Votes ≈66.67% | Controlled, low stake", true),
-    ("40% shares | ≈66.67% votes", false),
-    ("60% shares | ≈33.33% votes", false),
     ("2 hotel companies | Spain · Stack 1 | Stake 10% | Votes 25%", false),
-    ("25%", false),
+  ]
+
+  expect seen.links.map(link => (link.held, link.label.words[..], link.label.is_shaded())) == [
+    (2, "40% shares | ≈66.67% votes", false),
+    (2, "60% shares | ≈33.33% votes", false),
+    (3, "25%", false),
   ]
 }
 
@@ -96,7 +87,7 @@ test "a box gives its own threshold, and the key says that it replaces the gener
     """)
 
   seen = read_svg(source)
-  expect seen.boxes.map(box => (box.words[..], box.fill == faces.control_fill)) == [
+  expect seen.boxes.map(box => (box.words[..], box.is_shaded())) == [
     ("Top | Parent", false),
     ("Partner | Control above 50% | Outside the group", false),
     (
@@ -142,17 +133,19 @@ test "each company is drawn once, with its own figures, shading and labels" (
 ) {
   general = fraction.of(twelfths, 12)
   assessment = plan.assess(twelfths)
-  all = drawn(svg(assessment, none))
+  seen = read_svg(svg(assessment, none))
   for at, company in assessment.group.companies {
-    expect all.sum(each => each.names.count(name => name == company.name)) == 1
+    expect seen.boxes.sum(box => box.names.count(name => name == company.name)) == 1
     if at == assessment.group.parent { continue }
 
-    position = all.find_where(each => each.names.has(company.name)) else panic("it was counted")
-    box = all[position]
+    position =
+      seen.boxes.find_where(box => box.names.has(company.name)) else panic("it was counted")
+    box = seen.boxes[position]
     found = assessment.interests[at]
     threshold = company.threshold else general
-    expect box.is_shaded == found.votes.exceeds(threshold)
-    expect box.has_banner == (box.is_shaded != found.stake.exceeds(threshold))
+    expect box.is_shaded() == found.votes.exceeds(threshold)
+    is_flagged = box.words.ends_with("High stake, no control") or box.words.ends_with(", low stake")
+    expect is_flagged == (box.is_shaded() != found.stake.exceeds(threshold))
     expect box.names.size == 1 or box.words.starts_with("{box.names.size} hotel companies")
     expect if found.stake.is_zero() and found.votes.is_zero() {
       box.words.ends_with("Outside the group")
@@ -160,11 +153,11 @@ test "each company is drawn once, with its own figures, shading and labels" (
       box.words.contains("Stake {percent.text(found.stake)} | Votes {percent.text(found.votes)}")
     }
 
-    for index, holding in company.holdings {
-      (shares, votes) = (percent.text(holding.shares), percent.text(holding.votes))
-      expect all[position + 1 + index].words
-        == if shares == votes { shares } else { "{shares} shares | {votes} votes" }
-    }
+    expect seen.links.filter(link => link.held == position).map(link => link.label.words)
+      == company.holdings.map(holding => {
+        (shares, votes) = (percent.text(holding.shares), percent.text(holding.votes))
+        if shares == votes { shares } else { "{shares} shares | {votes} votes" }
+      })
   }
 }
 
@@ -286,7 +279,7 @@ test "a crowded chart shows all of that too" {
   assessment = samples.crowded_plan(each(0..8)).assess()
   seen = read_svg(svg(assessment, none))
   expect seen.links.any(link => {
-    link.stroke.color == faces.gray and seen.boxes[link.held].fill == faces.control_fill
+    link.stroke.color == faces.gray and seen.boxes[link.held].is_shaded()
   })
 
   expect_lines_match_holdings(assessment, [seen])

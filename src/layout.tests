@@ -15,7 +15,7 @@ fn shapes_for(owners: [List<Size>]) -> List<Shape> {
   })
 }
 
-fn expect_readable(owners: [List<Size>]) {
+fn expect_laid_out_well(owners: [List<Size>]) {
   placed = lay_out(shapes_for(owners))
   readable.expect_rules(placed, owners)
 
@@ -40,16 +40,16 @@ test "a line that passes several rows stays straight beside them" {
 }
 
 test "awkward groups are readable" {
-  expect_readable([[]])
-  expect_readable([[], [], []])
-  expect_readable([[], [0], [0, 1], [0, 1, 2], [0, 1, 2, 3]])
-  expect_readable([[], [0], [0], [1, 2], [1, 2], [1, 2], [1, 2]])
-  expect_readable([[], [0], [0], [0], [1, 2], [2, 3], [1, 3]])
+  expect_laid_out_well([[]])
+  expect_laid_out_well([[], [], []])
+  expect_laid_out_well([[], [0], [0, 1], [0, 1, 2], [0, 1, 2, 3]])
+  expect_laid_out_well([[], [0], [0], [1, 2], [1, 2], [1, 2], [1, 2]])
+  expect_laid_out_well([[], [0], [0], [0], [1, 2], [2, 3], [1, 3]])
 }
 
 test "any group is readable" (plan: GroupPlan) {
   companies = plan.build().companies
-  expect_readable(companies.map(company => company.holdings.map(holding => holding.holder)))
+  expect_laid_out_well(companies.map(company => company.holdings.map(holding => holding.holder)))
 }
 
 // Generated plans are mostly small, and it takes a crowd for lines to compete for room.
@@ -60,7 +60,7 @@ test "a crowded group is readable" {
     owners.push(Set.of(List<Size>.filled_by(count, _ => rng.below(at))).keys())
   }
 
-  expect_readable(owners)
+  expect_laid_out_well(owners)
 }
 
 // Each box that `has_lines` is kept with its owners, as on a sheet.

@@ -15,6 +15,8 @@ pub data Panel {
   outlines: List<Rect>,
 }
 
+pub fn Panel.is_shaded(self) -> Bool { @fill == faces.control_fill }
+
 pub data Stroke { corners: List<Point>, color: Text, width: Int }
 
 // A line, with the positions in `boxes` of the two that it joins, and the label that's on it.
@@ -117,6 +119,10 @@ fn outlines_in(source: Str) -> List<Text> {
 fn read_panel(inner: Str) -> Panel {
   outlines = outlines_in(inner)
   front = outlines[outlines.size - 1]
+
+  // Only the front outline's fill is kept, so no other part may be shaded without it.
+  expect inner.contains("fill=\"{faces.control_fill}\"")
+    == (attribute(front, "fill") == faces.control_fill)
 
   // Only a banner's words, which come last, are on anything but the front outline.
   has_banner = tags(inner, "rect").size > outlines.size

@@ -149,9 +149,22 @@ pub fn expect_listed_order(group: Group, seen: Picture) {
   for _, siblings in from_left.group_by(at => holders[at]) { expect siblings.is_sorted() }
 }
 
+// Just the stacks have numbers, each leads to a list of its names, and there's no other list.
+pub fn expect_stacks_listed(seen: Picture) {
+  legend = seen.legend.lines.join(" ") + " Stack "
+  expect legend.count("each held as shown") == seen.boxes.count(box => box.names.size > 1)
+  for box in seen.boxes {
+    words = box.words.replace(" | ", " ")
+    expect words.contains("Stack ") == (box.names.size > 1)
+    rest = words.cut_text("Stack ").1 else continue
+    heading = "Stack {rest.cut(' ').0}: {box.names.size} hotel companies, each held as shown"
+    expect legend.contains("{heading} {box.names.join("; ")} Stack ")
+  }
+}
+
 // A box's <title> only shows under a pointer, so this goes by the words that are printed.
 pub fn expect_each_company_named(assessment: Assessment, seen: Picture) {
-  legend = seen.legend.lines.join(" ") + " Stack "
+  expect_stacks_listed(seen)
   var stack_count = 0
   for box in seen.boxes {
     first = assessment.group.companies.first_where(company => company.name == box.names[0])
@@ -166,9 +179,6 @@ pub fn expect_each_company_named(assessment: Assessment, seen: Picture) {
     count = "{box.names.size} hotel companies"
     note = if first.note.is_empty() { "" } else { "{first.note} · " }
     expect words.starts_with("{count} {note}Stack {stack_count} ")
-    expect legend.contains(
-      "Stack {stack_count}: {count}, each held as shown {box.names.join("; ")} Stack "
-    )
   }
 
   expect seen.boxes.flat_map(box => box.names).sorted()
