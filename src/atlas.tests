@@ -125,14 +125,14 @@ test "any group's sheets keep the rules" (plan: GroupPlan, twelfths: Twelfths) {
   _ = checked_homes(plan.assess(twelfths))
 }
 
-test "so do a crowded group's, and those of its branch, wherever the parent is" {
+test "the sheets of a crowded group and of its branch keep the rules, wherever the parent is" {
   plan = GroupPlan { ..samples.crowded_plan(each(0..6)), parent: each(0, 5) }
   whole = plan.assess()
   expect sheet_count(checked_homes(whole)) > 1
   _ = checked_homes(branch.extract(whole, 1))
 }
 
-test "so do those of a crowded group with own thresholds, and of its branch" {
+test "the sheets of a crowded group with own thresholds, and of its branch, keep the rules" {
   var plan = samples.crowded_plan(each(0..4))
   for at, edit company in plan.others {
     if at % 3 == 0 { company.threshold = Twelfths(at % 13) }

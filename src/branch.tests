@@ -43,7 +43,7 @@ test "a branch has just its own companies, with their holdings and figures" (
   expect_branch(whole, Int(pick) % whole.group.companies.size)
 }
 
-test "so has each branch of a crowded group" {
+test "each branch of a crowded group has just its own companies, holdings and figures" {
   whole = samples.crowded_plan(each(0..8)).assess()
   for head in 0..whole.group.companies.size { expect_branch(whole, head) }
 }

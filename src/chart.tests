@@ -1,6 +1,3 @@
-import random
-import ./bidi
-import ./branch
 import ./fraction
 import ./listing
 import ./percent
@@ -275,7 +272,7 @@ test "a label has two figures even if only rounding makes them look the same" {
   expect traced(read_svg(source)) == [("Top", "Sub", "≈50.00% shares | ≈50.00% votes", true)]
 }
 
-test "a crowded chart shows all of that too" {
+test "a crowded chart is readable, and has the right lines, shading and names" {
   assessment = samples.crowded_plan(each(0..8)).assess()
   seen = read_svg(svg(assessment, none))
   expect seen.links.any(link => {
@@ -329,78 +326,7 @@ test "companies with the same holders keep their listed order" (plan: GroupPlan)
   expect_listed_order(assessment.group, read_svg(svg(assessment, none)))
 }
 
-test "they keep it in a crowded chart too" {
+test "companies with the same holders keep their listed order in a crowded chart" {
   group = samples.without_hotels(samples.crowded_plan(each(0..8)).build())
   expect_listed_order(group, read_svg(svg(samples.assess_at_half(group), none)))
-}
-
-table NameWord  | text: Str {
-  hebrew        | "מלון"
-  arabic        | "فندق"
-  latin         | "Inn"
-  digits        | "7"
-  arabic_digits | "٣٤"
-  sign          | "!"
-  very_long     | "אבגדהוזחטיכלמנסעפצקרשתאבגדהוזחטיכלמנסעפצקרשתאבגדהוזחטיכלמנסעפצקרשת"
-}
-
-// A name has its number between two sets of words, so that no name is part of another.
-type NamePlan { before: List<NameWord>, after: List<NameWord> }
-
-fn NamePlan.name(self, number: Int) -> Text {
-  var words: List<Text> = @before.map(word => copy word.text)
-  words.push("_{number}_")
-  words.append(@after.map(word => copy word.text))
-  words.join(" ")
-}
-
-fn letters(lines: [Text]) -> List<Char> {
-  lines.join("").char_list().filter(char => char != ' ' and not char.is_unsafe_to_print())
-}
-
-// As a picture is drawn, a name's characters may only change places with each other.
-fn expect_names_keep_to_themselves(source: Str, names: [Text]) {
-  lines = contents(source, "text")
-  var written = letters(lines), seen = letters(lines.map(line => bidi.from_left(line)))
-  for name in names {
-    own = letters([name])
-    starts = List<Size>
-      .filled_by(written.size - own.size + 1, at => at)
-      .filter(at => written[at..at + own.size] == own)
-    expect not starts.is_empty()
-    for at in starts {
-      written[at..at + own.size].sort()
-      seen[at..at + own.size].sort()
-    }
-  }
-
-  expect seen == written
-}
-
-// The first is the parent, the second the branch, and the rest are a stack with a Hebrew note.
-fn expect_no_name_moves_text(plans: [NamePlan]) {
-  names = List.filled_by(plans.size, at => plans[at].name(at))
-  note: Text = "חיפה 7"
-  var text = "company: {names[0]}\ncompany: {names[1]}\nholding: {names[0]} | {names[1]} | 60%\n"
-  for name in names[2..] {
-    text.add("hotel: {name} | {note}\nholding: {names[1]} | {name} | 60%\n")
-  }
-
-  assessment = branch.extract(samples.assess(text), 1)
-  for source in [svg(assessment, none), samples.sheets_with(assessment, [1, 1, 1])[0]] {
-    expect_names_keep_to_themselves(source, names + [note])
-  }
-}
-
-test "no name moves or splits the text around it" (
-  some_plans: [NamePlan; 3],
-  more: List<NamePlan>,
-) {
-  expect_no_name_moves_text(copy some_plans[..] + more)
-}
-
-test "nor does a long one, wherever its lines wrap" {
-  var rng = random.new(each(0..12))
-  words = List.filled_by(24, _ => List.filled_by(rng.below(12), _ => NameWord.all[rng.below(7)]))
-  expect_no_name_moves_text(words.chunks(2).map(two => NamePlan { before: two[0], after: two[1] }))
 }

@@ -87,7 +87,7 @@ test "any part of a layout is readable, and no wider than the whole" (plan: Grou
   expect_part_readable(owners, owners.map(_ => rng.below(4) <= seed % 4))
 }
 
-test "so is part of a crowded one" {
+test "part of a crowded layout is readable, and no wider than the whole" {
   seed = each(0..12)
   var rng = random.new(seed)
   companies = samples.crowded_plan(seed).build().companies

@@ -117,7 +117,7 @@ test "a Persian name keeps its joiner, and notes that differ by one still differ
   ]
 }
 
-test "every mistake is reported, in the order of the lines" {
+test "mistakes are reported together, in the order of the lines" {
   text = """
     holding: A | Nobody | 10%
     company: A

@@ -6,7 +6,7 @@ expect parse("0%") == fraction.zero()
 expect parse("1200 / 3600") == of(1, 3)
 expect parse("33.33%") != of(1, 3)
 
-test "anything else is refused" {
+test "a portion that isn't a plain percentage or fraction is refused" {
   written = each(
     "",
     "%",
