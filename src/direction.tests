@@ -1,8 +1,8 @@
 import random
-import ./bidi
+import ./bidi { backward }
 import ./branch
 import ./chart
-import ./picture { contents }
+import ./picture { contents, read_svg }
 import ./samples
 
 table NameWord  | text: Str {
@@ -74,4 +74,25 @@ test "no long name moves or splits the text around it, wherever its lines wrap" 
   var rng = random.new(each(0..12))
   words = List.filled_by(24, _ => List.filled_by(rng.below(12), _ => NameWord.all[rng.below(7)]))
   expect_no_name_moves_text(words.chunks(2).map(two => NamePlan { before: two[0], after: two[1] }))
+}
+
+const hotel = "מלון"
+
+// The lines of a company's name in its own box, each as it's seen from left to right.
+fn seen_in_box(name: Str) -> List<Text> {
+  box = read_svg(chart.svg(samples.assess("company: {name}"), none)).boxes[0]
+  box.words.trim_suffix(" | Parent").split_text(" | ").map(line => bidi.from_left(line))
+}
+
+test "a name in its own box runs the way of its first letter" {
+  expect seen_in_box("{hotel} Ltd") == ["Ltd {backward(hotel)}"]
+  expect seen_in_box("7 {hotel} Ltd") == ["Ltd {backward(hotel)} 7"]
+  expect seen_in_box("Inn {hotel}") == ["Inn {backward(hotel)}"]
+}
+
+test "a name that wraps in its box runs the way of its first letter on each line" {
+  expect seen_in_box("{hotel} Grand Continental Ltd.")
+    == ["Grand Continental {backward(hotel)}", ".Ltd"]
+  expect seen_in_box("Grand Continental Inns {hotel} Ltd")
+    == ["Grand Continental Inns", "{backward(hotel)} Ltd"]
 }
