@@ -45,6 +45,22 @@ test "the table gives each figure rounded and exact" with scenarios {
 
 const example: Str = embed "../examples/meridian.txt"
 
+const readme: Str = embed "../README.md"
+
+fn readme_between(start: Str, end: Str) -> Text {
+  (readme.cut_text(start).1 else panic("README.md has the example")).cut_text(end).0
+}
+
+test "README.md's first example runs as it's shown" with scenarios {
+  commands = readme_between("\nEND\n", "```").lines()
+  with_tool(() => {
+    write_file("tmp/seaside.txt", readme_between("cat > tmp/seaside.txt <<'END'\n", "END\n"))
+    expect commands.map(command => run_command(command.trim_prefix("tmp/main ")))
+      == [CommandResult {}, CommandResult { stdout: readme_between("```text\n", "```") }]
+    expect (read_file("tmp/seaside.svg") else "").contains("<title>Seaside Hotels</title>")
+  })
+}
+
 test "the chart is printed or saved" with scenarios {
   with_tool(() => {
     write_file("example", example)
